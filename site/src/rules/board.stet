@@ -1,0 +1,141 @@
+// Where every scene is: in a stage's column, or set aside.
+import ./lemmas { all_but, row_added, scene_added, with_scene }
+import ./scene { Scene, SceneId }
+import ./stage { Stage, as_read, reading_order }
+
+// A row of a stage's column, or of the scenes that are set aside if `stage` is none.
+pub data Place { stage: Size?, row: Size }
+
+pub type Board { pub readonly stages: List<Stage> = [], pub readonly aside: List<Scene> = [] }
+  // No scene is in two places.
+  claim (as_read(@stages) + @aside).all_distinct(scene => scene.id)
+
+// A board as it's saved, which may have been changed by hand since.
+pub data Layout { stages: List<Stage>, aside: List<Scene> }
+
+pub Board is StandIn {
+  rejection = "must not have a scene twice"
+  fn stand_in(self) -> Layout { Layout { stages: @stages, aside: @aside } }
+  fn from_stand_in(take layout: Layout) -> Board? { Board.of(layout.stages, layout.aside) }
+}
+
+fn ids_differ(scenes: [Scene]) -> Bool {
+  claim result == scenes.all_distinct(scene => scene.id)
+
+  for at, scene in scenes {
+    if scenes[..at].any(earlier => earlier.id == scene.id) { return false }
+  }
+
+  true
+}
+
+// Returns none if two scenes have the same id.
+pub fn Board.of(take stages: List<Stage>, take aside: List<Scene>) -> Board? {
+  if ids_differ(reading_order(stages) + aside) { Board { stages, aside } } else { none }
+}
+
+pub spec fn Board.contents(self) -> List<Scene> { as_read(@stages) + @aside }
+
+pub fn Board.all_scenes(self) -> List<Scene> { reading_order(@stages) + @aside }
+
+pub fn Board.column(self, stage: Size?) -> [Scene] {
+  if stage is some(at) { @stages[at].scenes } else { @aside }
+}
+
+pub fn Board.has_column(self, stage: Size?) -> Bool { stage is not some(at) or at < @stages.size }
+
+// Whether a scene could be put here, which may be below a column's last.
+pub fn Board.has_gap(self, place: Place) -> Bool {
+  @has_column(place.stage) and place.row <= @column(place.stage).size
+}
+
+pub fn Board.has_scene_at(self, place: Place) -> Bool {
+  @has_column(place.stage) and place.row < @column(place.stage).size
+}
+
+pub fn Board.at(self, place: Place) -> read Scene { @column(place.stage)[place.row] }
+
+pub fn Board.find(self, id: SceneId) -> Place? {
+  claim match result {
+    some(place) => @has_scene_at(place) and @at(place).id == id
+    none => every scene in @contents() { scene.id != id }
+  }
+
+  for at, stage in @stages {
+    if stage.scenes.find_where(scene => scene.id == id) is some(row) {
+      return Place { stage: at, row }
+    }
+  }
+
+  Place { stage: none, row: try @aside.find_where(scene => scene.id == id) }
+}
+
+fn Board.take_out(edit self, place: Place) -> Scene {
+  proved require @has_scene_at(place)
+  claim identical(result, old @at(place))
+  claim is_permutation(old @contents(), @contents() + [result])
+  claim identical(all_but(old @contents(), result.id), all_but(@contents(), result.id))
+  claim every other in @contents() { other.id != result.id }
+  claim @stages.size == old @stages.size
+
+  scene = if place.stage is some(at) {
+    @stages[at].scenes.remove(place.row)
+  } else {
+    @aside.remove(place.row)
+  }
+
+  spec rest = as_read(@stages) + @aside
+  spec index = as_read(@stages[..place.stage else @stages.size]).size + place.row
+  prove index <= rest.size and identical(old @contents(), with_scene(rest, index, scene)) by {
+    if place.stage is some(at) {
+      row_added(@stages, old @stages, @aside, at, place.row, scene)
+    }
+  }
+
+  proof scene_added(rest, index, scene)
+  scene
+}
+
+fn Board.put(edit self, scene: Scene, place: Place) {
+  proved require @has_gap(place)
+  proved require every other in @contents() { other.id != scene.id }
+  claim @has_column(place.stage)
+  claim identical(@column(place.stage), with_scene(old @column(place.stage), place.row, scene))
+  claim is_permutation(@contents(), old @contents() + [scene])
+  claim identical(all_but(@contents(), scene.id), all_but(old @contents(), scene.id))
+
+  spec rest = as_read(@stages) + @aside
+  spec index = as_read(@stages[..place.stage else @stages.size]).size + place.row
+  if place.stage is some(at) {
+    @stages[at].scenes.insert(place.row, scene)
+  } else {
+    @aside.insert(place.row, scene)
+  }
+
+  prove index <= rest.size
+      and identical(as_read(@stages) + @aside, with_scene(rest, index, scene)) by {
+    if place.stage is some(at) {
+      row_added(old @stages, @stages, @aside, at, place.row, scene)
+    }
+  }
+
+  proof scene_added(rest, index, scene)
+}
+
+// `to.row` counts the rows that are left once the scene is lifted. Nothing happens if there's no
+// such scene or column, as when another tab has just removed one.
+pub fn Board.move(edit self, id: SceneId, to: Place) {
+  // No scene is lost, repeated or changed, so each keeps its notes wherever it goes.
+  claim is_permutation(@contents(), old @contents())
+  claim if old @find(id) is not none and old @has_column(to.stage) {
+    @column(to.stage)[min(to.row, @column(to.stage).size - 1)].id == id
+  }
+
+  // The other scenes stay in the order that they had.
+  claim identical(all_but(@contents(), id), all_but(old @contents(), id))
+
+  from = @find(id) else return
+  if not @has_column(to.stage) { return }
+  scene = @take_out(from)
+  @put(scene, Place { ..to, row: min(to.row, @column(to.stage).size) })
+}

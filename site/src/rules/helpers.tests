@@ -1,0 +1,16 @@
+// Small boards for tests, which are written as their scenes' ids.
+import ./board { Board }
+import ./scene { Scene, SceneId }
+import ./stage { Stage }
+
+pub fn scenes_of(ids: [SceneId]) -> List<Scene> {
+  ids.map(id => Scene { id, title: "Scene {id}", notes: "Notes on {id}" })
+}
+
+pub fn board_of(columns: [List<SceneId>], aside: [SceneId] = []) -> Board {
+  stages =
+    List.filled_by(columns.size, at => Stage { name: "Stage {at}", scenes: scenes_of(columns[at]) })
+  Board.of(stages, scenes_of(aside)) else panic("the test repeats an id")
+}
+
+pub fn ids(scenes: [Scene]) -> List<SceneId> { scenes.map(scene => scene.id) }

@@ -1,0 +1,47 @@
+// Facts about lists of scenes, which the board's proofs use.
+import ./scene { Scene, SceneId }
+import ./stage { Stage, as_read, splits_at }
+
+pub spec fn with_scene(scenes: [Scene], at: Int, scene: Scene) -> List<Scene> {
+  require 0 <= at <= scenes.size
+
+  scenes[..at] + [scene] + scenes[at..]
+}
+
+pub spec fn all_but(scenes: [Scene], id: SceneId) -> List<Scene> {
+  scenes.filter(scene => scene.id != id)
+}
+
+// `more` is `fewer` with a scene put in one row of one stage.
+pub proof fn row_added(
+  fewer: [Stage],
+  more: [Stage],
+  aside: [Scene],
+  at: Size,
+  row: Size,
+  scene: Scene,
+) {
+  require at < fewer.size and more.size == fewer.size and row <= fewer[at].scenes.size
+  require identical(more[..at], fewer[..at]) and identical(more[at + 1..], fewer[at + 1..])
+  require identical(more[at].scenes, with_scene(fewer[at].scenes, row, scene))
+
+  spec index = as_read(fewer[..at]).size + row
+  claim index <= as_read(fewer).size
+  claim identical(as_read(more) + aside, with_scene(as_read(fewer) + aside, index, scene))
+
+  splits_at(fewer, at)
+  splits_at(more, at)
+}
+
+pub proof fn scene_added(scenes: [Scene], at: Int, scene: Scene) {
+  require 0 <= at <= scenes.size
+
+  spec more = with_scene(scenes, at, scene)
+  claim is_permutation(more, scenes + [scene])
+  claim identical(all_but(more, scene.id), all_but(scenes, scene.id))
+  claim more.all_distinct(it => it.id)
+    == (scenes.all_distinct(it => it.id) and every other in scenes { other.id != scene.id })
+
+  permutation_distinct(more, scenes + [scene], it => it.id)
+  filter_join(scenes[..at], scenes[at..], it => it.id != scene.id)
+}
