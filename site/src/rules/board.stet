@@ -1,5 +1,5 @@
 // Where every scene is: in a stage's column, or set aside.
-import ./lemmas { all_but, row_added, scene_added, with_scene }
+import ./lemmas { all_but, row_added, scene_added, stage_set_aside, stages_swapped, with_scene }
 import ./scene { Scene, SceneId }
 import ./stage { Stage, as_read, reading_order }
 
@@ -77,6 +77,7 @@ fn Board.take_out(edit self, place: Place) -> Scene {
   claim identical(all_but(old @contents(), result.id), all_but(@contents(), result.id))
   claim every other in @contents() { other.id != result.id }
   claim @stages.size == old @stages.size
+  claim @has_gap(place)
 
   scene = if place.stage is some(at) {
     @stages[at].scenes.remove(place.row)
@@ -138,4 +139,65 @@ pub fn Board.move(edit self, id: SceneId, to: Place) {
   if not @has_column(to.stage) { return }
   scene = @take_out(from)
   @put(scene, Place { ..to, row: min(to.row, @column(to.stage).size) })
+}
+
+// Adds a scene at the foot of a column. Nothing happens if the board has its id already.
+pub fn Board.add(edit self, scene: Scene, stage: Size?) {
+  claim is_permutation(@contents(), old @contents() + [scene]) or identical(self, old self)
+
+  if @find(scene.id) is none and @has_column(stage) {
+    @put(scene, Place { stage, row: @column(stage).size })
+  }
+}
+
+pub fn Board.unused_id(self) -> SceneId { (@all_scenes().map(scene => scene.id).max() else 0) + 1 }
+
+// Puts a new draft of a scene in the place of the one that has its id.
+pub fn Board.rewrite(edit self, scene: Scene) {
+  claim identical(all_but(@contents(), scene.id), all_but(old @contents(), scene.id))
+
+  place = @find(scene.id) else return
+  _ = @take_out(place)
+  @put(scene, place)
+}
+
+// Deletes a scene for good. Its payoffs forget it, or a later scene that got its id would become
+// their setup.
+pub fn Board.delete(edit self, id: SceneId) {
+  _ = @take_out(@find(id) else return)
+  for scene in @all_scenes().filter(it => it.setups.has(id)) {
+    @rewrite(Scene { ..scene, setups: scene.setups.filter(setup => setup != id) })
+  }
+}
+
+pub fn Board.add_stage(edit self, name: Str) {
+  claim identical(as_read(@stages), as_read(old @stages))
+
+  @stages.push(Stage { name })
+}
+
+pub fn Board.rename_stage(edit self, at: Size, name: Str) {
+  claim identical(as_read(@stages), as_read(old @stages))
+
+  if at >= @stages.size { return }
+  @stages[at].name = name
+  proof flat_map_same(@stages, stage => stage.scenes, old @stages, stage => stage.scenes)
+}
+
+// Swaps a stage with the one to its right. Their scenes go with them.
+pub fn Board.swap_stages(edit self, left: Size) {
+  claim is_permutation(@contents(), old @contents())
+
+  if left + 1 >= @stages.size { return }
+  @stages.swap(left, left + 1)
+  proof stages_swapped(old @stages, @aside, left)
+}
+
+// The stage's scenes are set aside, and so none is lost.
+pub fn Board.remove_stage(edit self, at: Size) {
+  claim is_permutation(@contents(), old @contents())
+
+  if at >= @stages.size { return }
+  proof stage_set_aside(@stages, @aside, at)
+  @aside.append(@stages.remove(at).scenes)
 }

@@ -31,3 +31,41 @@ test "a move of a scene that has gone, or to a stage that has, changes nothing" 
 test "a board can't have a scene twice" {
   expect Board.of([Stage { name: "Meeting", scenes: scenes_of([1]) }], scenes_of([1])) is none
 }
+
+test "a new scene goes at the foot of its column, with an id that no other has" {
+  var board = board_of([[1], [2]], aside: [7])
+  board.add(Scene { id: board.unused_id() }, 0)
+  expect ids(board.all_scenes()) == [1, 8, 2, 7]
+}
+
+test "a rewritten scene stays where it was" {
+  var board = board_of([[1, 2, 3]], aside: [4])
+  board.rewrite(Scene { id: 2, title: "The storm" })
+  board.rewrite(Scene { id: 4, title: "The dream" })
+  expect board.all_scenes().map(it => it.title) == ["Scene 1", "The storm", "Scene 3", "The dream"]
+}
+
+test "a deleted scene stops being a setup, even of a scene that's set aside" {
+  var board = board_of([[1, 2, 4]], aside: [3])
+  board.rewrite(Scene { id: 2, setups: [1, 4] })
+  board.rewrite(Scene { id: 3, setups: [4] })
+  board.delete(4)
+  expect board.all_scenes() == scenes_of([1]) + [Scene { id: 2, setups: [1] }, Scene { id: 3 }]
+}
+
+test "stages are added, renamed and swapped" {
+  var board = board_of([[1, 2], [3]])
+  board.add_stage("Epilogue")
+  board.rename_stage(0, "Meeting")
+  board.swap_stages(0)
+  board.swap_stages(2)
+  expect board.stages.map(stage => stage.name) == ["Stage 1", "Meeting", "Epilogue"]
+  expect ids(reading_order(board.stages)) == [3, 1, 2]
+}
+
+test "removing a stage sets its scenes aside" {
+  var board = board_of([[1], [2, 3], [4]], aside: [5])
+  board.remove_stage(1)
+  expect ids(reading_order(board.stages)) == [1, 4]
+  expect board.aside == scenes_of([5, 2, 3])
+}

@@ -45,3 +45,41 @@ pub proof fn scene_added(scenes: [Scene], at: Int, scene: Scene) {
   permutation_distinct(more, scenes + [scene], it => it.id)
   filter_join(scenes[..at], scenes[at..], it => it.id != scene.id)
 }
+
+pub proof fn stages_swapped(stages: [Stage], aside: [Scene], left: Size) {
+  require left + 1 < stages.size
+
+  spec swapped = stages.swapped(left, left + 1)
+  spec before = as_read(stages) + aside
+  spec after = as_read(swapped) + aside
+  claim is_permutation(after, before)
+  claim after.all_distinct(it => it.id) == before.all_distinct(it => it.id)
+
+  pair_splits_at(stages, left)
+  pair_splits_at(swapped, left)
+  prove identical(swapped[..left], stages[..left])
+    and identical(swapped[left + 2..], stages[left + 2..])
+  permutation_distinct(after, before, it => it.id)
+}
+
+proof fn pair_splits_at(stages: [Stage], left: Size) {
+  require left + 1 < stages.size
+
+  spec pair = stages[left].scenes + stages[left + 1].scenes
+  claim identical(as_read(stages), as_read(stages[..left]) + pair + as_read(stages[left + 2..]))
+
+  splits_at(stages, left + 1)
+}
+
+pub proof fn stage_set_aside(stages: [Stage], aside: [Scene], at: Size) {
+  require at < stages.size
+
+  spec before = as_read(stages) + aside
+  spec after = as_read(stages.without(at)) + (aside + stages[at].scenes)
+  claim is_permutation(after, before)
+  claim after.all_distinct(it => it.id) == before.all_distinct(it => it.id)
+
+  splits_at(stages, at)
+  flat_map_join(stages[..at], stages[at + 1..], stage => stage.scenes)
+  permutation_distinct(after, before, it => it.id)
+}
