@@ -34,3 +34,26 @@ pub proof fn splits_at(stages: [Stage], at: Size) {
     as_read(stages[..at]) + stages[at].scenes + as_read(stages[at + 1..]),
   )
 }
+
+// A scene is read before those below it, and before all those in the columns to its right.
+pub proof fn read_earlier(
+  stages: [Stage],
+  column: Size,
+  row: Size,
+  later_column: Size,
+  later_row: Size,
+) {
+  require column < stages.size and row < stages[column].scenes.size
+  require later_column < stages.size and later_row < stages[later_column].scenes.size
+  require column < later_column or (column == later_column and row < later_row)
+
+  spec early = as_read(stages[..column]).size + row
+  spec late = as_read(stages[..later_column]).size + later_row
+  claim early < late < as_read(stages).size
+  claim identical(as_read(stages)[early], stages[column].scenes[row])
+  claim identical(as_read(stages)[late], stages[later_column].scenes[later_row])
+
+  splits_at(stages, column)
+  splits_at(stages, later_column)
+  if column < later_column { splits_at(stages[..later_column], column) }
+}
