@@ -1,0 +1,98 @@
+// How the story moves against its word count: the two arcs, and the stretches that drag.
+import ./scene { Lead, Scene }
+
+pub fn word_count(scenes: [Scene]) -> Int { scenes.sum(scene => Int(scene.words)) }
+
+// A lead's trust once this many words have been read.
+pub data Point { words: Int, trust: Int }
+
+// The point before the first scene, and then one for the end of each.
+pub fn arc(order: [Scene], lead: Lead, opening_trust: Int) -> List<Point> {
+  claim result.size == order.size + 1
+  claim every read in 0..=order.size {
+    result[read].words == order[..read].sum(scene => Int(scene.words))
+      and result[read].trust
+        == opening_trust + order[..read].sum(scene => Int(scene.part(lead).shift))
+  }
+
+  var point = Point { words: 0, trust: opening_trust }
+  var points: List<Point> = [point]
+  for scene in order {
+    point = Point { words: point.words + scene.words, trust: point.trust + scene.part(lead).shift }
+    points.push(point)
+  }
+
+  points
+}
+
+pub type Lull =
+  | apart  // The couple don't share a scene.
+  | still  // Neither lead's trust shifts.
+
+pub fn Lull.covers(self, scene: Scene) -> Bool {
+  match self {
+    :apart => not (scene.has(:first) and scene.has(:second))
+    :still => scene.first.shift == 0 and scene.second.shift == 0
+  }
+}
+
+// The scenes at `from..to` in the reading order.
+pub data Stretch { lull: Lull, from: Size, to: Size, words: Int }
+
+// The lull covers all of these scenes, and neither of their neighbors.
+spec fn is_whole_run(order: [Scene], lull: Lull, from: Int, to: Int) -> Bool {
+  0 <= from < to <= order.size
+    and (every at in from..to { lull.covers(order[at]) })
+    and (from == 0 or not lull.covers(order[from - 1]))
+    and (to == order.size or not lull.covers(order[to]))
+}
+
+spec fn is_long_run(order: [Scene], lull: Lull, least_words: Int, from: Int, to: Int) -> Bool {
+  is_whole_run(order, lull, from, to)
+    and order[from..to].sum(scene => Int(scene.words)) >= least_words
+}
+
+// All of these are long runs of the lull, and have their words counted correctly.
+spec fn are_real(found: [Stretch], order: [Scene], lull: Lull, least_words: Int) -> Bool {
+  every it in found {
+    it.lull == lull
+      and is_long_run(order, lull, least_words, it.from, it.to)
+      and it.words == order[it.from..it.to].sum(scene => Int(scene.words))
+  }
+}
+
+// Each unbroken run of the lull that has at least `least_words`, in reading order.
+pub fn stretches(order: [Scene], lull: Lull, least_words: Int) -> List<Stretch> {
+  claim are_real(result, order, lull, least_words)
+  claim every from in 0..order.size {
+    every to in 0..=order.size {
+      if is_long_run(order, lull, least_words, from, to) {
+        any it in result { it.from == from and it.to == to }
+      }
+    }
+  }
+
+  var found = List<Stretch>()
+  var start = 0
+  for at, scene in order {
+    invariant 0 <= start <= at and every inside in start..at { lull.covers(order[inside]) }
+    invariant start == 0 or not lull.covers(order[start - 1])
+    invariant are_real(found, order, lull, least_words)
+    invariant every from in 0..order.size {
+      every to in 0..=at {
+        if is_long_run(order, lull, least_words, from, to) {
+          any it in found { it.from == from and it.to == to }
+        }
+      }
+    }
+
+    if not lull.covers(scene) {
+      start = at + 1
+    } else if at + 1 == order.size or not lull.covers(order[at + 1]) {
+      words = word_count(order[start..at + 1])
+      if words >= least_words { found.push(Stretch { lull, from: start, to: at + 1, words }) }
+    }
+  }
+
+  found
+}
