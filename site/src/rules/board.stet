@@ -70,6 +70,8 @@ pub fn Board.find(self, id: SceneId) -> Place? {
   Place { stage: none, row: try @aside.find_where(scene => scene.id == id) }
 }
 
+pub fn Board.scene(self, id: SceneId) -> Scene? { @at(try @find(id)) }
+
 fn Board.take_out(edit self, place: Place) -> Scene {
   proved require @has_scene_at(place)
   claim identical(result, old @at(place))

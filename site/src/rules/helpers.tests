@@ -16,7 +16,7 @@ pub fn board_of(columns: [List<SceneId>], aside: [SceneId] = []) -> Board {
 pub fn ids(scenes: [Scene]) -> List<SceneId> { scenes.map(scene => scene.id) }
 
 pub fn link(edit board: Board, payoff: SceneId, setup: SceneId) {
-  var scene = copy board.at(board.find(payoff) else panic("the test has no such scene"))
+  var scene = board.scene(payoff) else panic("the test has no such scene")
   scene.setups.push(setup)
   board.rewrite(scene)
 }

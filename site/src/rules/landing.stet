@@ -42,7 +42,7 @@ pub proof fn offered_places_are_safe(scene: Scene, others: [Scene], at: Size, or
 pub data Lifted { scene: Scene, stages: List<Stage>, others: List<Scene> }
 
 pub fn lift(board: Board, id: SceneId) -> Lifted? {
-  scene = board.at(try board.find(id))
+  scene = try board.scene(id)
   stages =
     board.stages.map(stage => Stage { ..stage, scenes: stage.scenes.filter(it => it.id != id) })
   Lifted { scene, others: reading_order(stages), stages }

@@ -1,7 +1,9 @@
 // The columns of the board, and the order in which their scenes are read.
-import ./scene { Scene }
+import ./scene { Scene, one_line }
 
 pub data Stage { name: Text, scenes: List<Scene> = [] }
+
+pub fn Stage.heading(self) -> Text { one_line(@name, "Untitled stage") }
 
 // Down each column, and then to the right.
 pub spec fn as_read(stages: [Stage]) -> List<Scene> { stages.flat_map(stage => stage.scenes) }

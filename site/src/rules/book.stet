@@ -1,0 +1,39 @@
+// All that's saved about a novel.
+import json { Json }
+import ./board { Board }
+import ./scene { Lead, Words, one_line }
+import ./stage { Stage }
+
+pub type OpeningTrust = Int where -10 <= it <= 10, "must be from -10 to 10"
+
+pub data Person { name: Text = "", opening_trust: OpeningTrust = 0 }
+
+pub data Book {
+  title: Text = "",
+  first: Person = Person {},
+  second: Person = Person {},
+  long_stretch: Words = 6000,  // A lull of this many words is worth pointing out.
+  board: Board,
+}
+
+pub Book is Json
+
+const usual_stages: List<Text> = ["Meeting", "Growing close", "Rupture", "Reunion"]
+
+pub fn Book.blank() -> Book {
+  stages = usual_stages.map(name => Stage { name })
+  Book { board: Board.of(stages, []) else panic("a board with no scenes repeats none") }
+}
+
+pub fn Book.name(self) -> Text { one_line(@title, "Untitled romance") }
+
+pub fn Book.person(self, lead: Lead) -> edit Person {
+  match lead {
+    :first => @first
+    :second => @second
+  }
+}
+
+pub fn Book.name_of(self, lead: Lead) -> Text {
+  one_line(@person(lead).name, if lead == :first { "Lead A" } else { "Lead B" })
+}

@@ -1,0 +1,11 @@
+import ./helpers { board_of }
+
+test "a book reads back from its JSON" {
+  book = Book { title: "Salt", board: board_of([[2, 1], []], aside: [3]) }
+  expect json.try_decode<Book>(json.encode(book)) == book
+}
+
+test "a file that has a scene twice isn't a book" {
+  text = json.encode(Book { board: board_of([[1]], aside: [3]) })
+  expect json.try_decode<Book>(text.replace(`"id":3`, `"id":1`)) is none
+}

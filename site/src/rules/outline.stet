@@ -1,0 +1,90 @@
+// The outline that's exported, as Markdown.
+import ./book { Book }
+import ./pacing { word_count }
+import ./scene { Lead, Scene, one_line }
+import ./stage { Stage, as_read, position, reading_order }
+import ./wording { signed, words_text }
+
+pub data Entry { number: Int, scene: Scene }
+pub data Section { heading: Text, entries: List<Entry> }
+
+// A section for each stage, whose entries are its scenes from top to bottom. Each has its number
+// in the reading order, so they count up from 1 without a gap.
+pub fn sections(stages: [Stage]) -> List<Section> {
+  claim result.size == stages.size
+  claim every at, section in result {
+    section.entries.size == stages[at].scenes.size and every row, entry in section.entries {
+      identical(entry.scene, stages[at].scenes[row])
+        and entry.number == as_read(stages[..at]).size + row + 1
+    }
+  }
+
+  List.filled_by(stages.size, at => Section {
+    heading: stages[at].heading(),
+    entries: entries(stages, at),
+  })
+}
+
+fn entries(stages: [Stage], at: Size) -> List<Entry> {
+  scenes = stages[at].scenes
+  List.filled_by(scenes.size, row => Entry {
+    number: position(stages, at, row) + 1,
+    scene: scenes[row],
+  })
+}
+
+pub fn summary(book: Book) -> Text {
+  order = reading_order(book.board.stages)
+  couple = "{book.name_of(:first)} and {book.name_of(:second)}"
+  "{couple} · {order.size.with_noun("scene", "scenes")} · {words_text(word_count(order))}"
+}
+
+// What the outline says below a scene's title, a line for each fact.
+pub fn details(book: Book, entry: Entry) -> List<Text> {
+  scene = entry.scene
+  teller = if scene.viewpoint is some(lead) { "{book.name_of(lead)}’s" } else { "another" }
+  cast = Lead.all.filter(lead => scene.has(lead)).map(lead => book.name_of(lead))
+    + scene.others.map(name => one_line(name, "someone"))
+  shifts = Lead.all.map(lead => "{book.name_of(lead)} {signed(scene.part(lead).shift)}")
+
+  var lines: List<Text> = ["{words_text(scene.words)}, from {teller} viewpoint"]
+  if not cast.is_empty() { lines.push("With {cast.join(", ")}") }
+  lines.push("Trust: {shifts.join(", ")}")
+  lines + setup_lines(book, entry)
+}
+
+fn setup_lines(book: Book, entry: Entry) -> List<Text> {
+  var lines = List<Text>()
+  for at, setup in reading_order(book.board.stages) {
+    if not entry.scene.pays_off(setup) { continue }
+    warning = if at + 1 > entry.number { " ⚠ which comes later" } else { "" }
+    lines.push("Pays off scene {at + 1}, “{setup.name()}”{warning}")
+  }
+
+  if book.board.aside.any(setup => entry.scene.pays_off(setup)) {
+    lines.push("⚠ Pays off a scene that is set aside")
+  }
+
+  lines
+}
+
+pub fn markdown(book: Book) -> Text {
+  var text = "# {book.name()}\n\n{summary(book)}\n"
+  for section in sections(book.board.stages) {
+    text.add("\n## {section.heading}\n")
+    for entry in section.entries {
+      text.add("\n### {entry.number}. {entry.scene.name()}\n\n")
+      for line in details(book, entry) { text.add("- {line}\n") }
+      text.add(quoted(entry.scene.notes))
+    }
+  }
+
+  text
+}
+
+// Notes are quoted line by line, so that nothing in them can pass for a stage or a scene.
+fn quoted(notes: Str) -> Text {
+  if notes.is_blank() { return "" }
+  lines = notes.trim().replace("\r\n", "\n").replace("\r", "\n").lines().map(line => "> {line}\n")
+  "\n{lines.join("")}"
+}

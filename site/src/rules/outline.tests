@@ -1,0 +1,86 @@
+import ./board { Board }
+import ./book { Person }
+import ./scene { Part }
+
+test "the outline has each stage and scene in order, and nothing that's set aside" {
+  ferry = Scene {
+    id: 7,
+    title: "The ferry",
+    words: 1200,
+    viewpoint: Lead.first,
+    first: Part { shift: -1 },
+    others: ["Mags"],
+    setups: [3],
+    notes: "Rain.\n## Not a stage",
+  }
+
+  letter = Scene {
+    id: 3,
+    words: 800,
+    first: Part { appears: false },
+    second: Part { appears: false, shift: 2 },
+    setups: [7, 9],
+  }
+
+  stages = [
+    Stage { name: "Meeting", scenes: [ferry] },
+    Stage { name: "" },
+    Stage { name: "Reunion", scenes: [letter] },
+  ]
+  board = Board.of(stages, [Scene { id: 9, title: "The dream" }]) else panic("an id repeats")
+  book = Book {
+    title: "Salt",
+    first: Person { name: "Nora" },
+    second: Person { name: "Theo" },
+    board,
+  }
+
+  expect markdown(book) == """
+    # Salt
+
+    Nora and Theo · 2 scenes · 2,000 words
+
+    ## Meeting
+
+    ### 1. The ferry
+
+    - 1,200 words, from Nora’s viewpoint
+    - With Nora, Theo, Mags
+    - Trust: Nora −1, Theo 0
+    - Pays off scene 2, “Untitled scene” ⚠ which comes later
+
+    > Rain.
+    > ## Not a stage
+
+    ## Untitled stage
+
+    ## Reunion
+
+    ### 2. Untitled scene
+
+    - 800 words, from another viewpoint
+    - Trust: Nora 0, Theo +2
+    - Pays off scene 1, “The ferry”
+    - ⚠ Pays off a scene that is set aside
+
+    """
+}
+
+test "whatever is typed, the headings are the board's" (columns: List<List<Text>>, typed: Text) {
+  var book = Book.blank()
+  var expected: List<Text> = ["# Untitled romance"]
+  var count = 0
+  for at, stage in copy book.board.stages {
+    expected.push("## {stage.name}")
+    for title in (columns.get(at) else []).first_items(4) {
+      count += 1
+      trap = "{typed}\n### 1. Trap\r## Trap"
+      scene = Scene { id: 100 - count, title: "{title}\n# Trap", notes: trap, others: [trap] }
+      book.board.add(scene, at)
+      expected.push("### {count}. {scene.name()}")
+    }
+  }
+
+  lines = markdown(book).replace("\r", "\n").lines().map(line => copy line)
+  expect lines.filter(line => line.starts_with("#")) == expected
+}

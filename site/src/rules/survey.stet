@@ -1,0 +1,64 @@
+// Every figure that the page shows about the book as a whole.
+import ./book { Book }
+import ./pacing { Point, Stretch, arc, stretches, word_count }
+import ./scene { Lead, Scene, SceneId }
+import ./setups { Flag, early_payoffs }
+import ./shares { Viewpoints, viewpoints }
+import ./stage { as_read, reading_order }
+
+pub data Survey {
+  order: List<Scene>,
+  words: Int,
+  first_arc: List<Point>,
+  second_arc: List<Point>,
+  apart: List<Stretch>,
+  still: List<Stretch>,
+  viewpoints: Viewpoints,
+  early_payoffs: List<Flag>,
+}
+
+pub fn Survey.of(book: Book) -> Survey {
+  claim identical(result.order, as_read(book.board.stages))
+  claim result.words == as_read(book.board.stages).sum(scene => Int(scene.words))
+
+  order = reading_order(book.board.stages)
+  Survey {
+    words: word_count(order),
+    first_arc: arc(order, :first, book.first.opening_trust),
+    second_arc: arc(order, :second, book.second.opening_trust),
+    apart: stretches(order, :apart, book.long_stretch),
+    still: stretches(order, :still, book.long_stretch),
+    viewpoints: viewpoints(order),
+    early_payoffs: early_payoffs(order),
+    order,
+  }
+}
+
+// Two books that differ only in what's set aside have the same figures.
+pub proof fn aside_counts_for_nothing(book: Book, other: Book) {
+  require identical(other, Book { ..book, board: other.board })
+  require identical(other.board.stages, book.board.stages)
+  claim if Survey.of(book) returns ours and Survey.of(other) returns theirs {
+    identical(ours, theirs)
+  }
+}
+
+pub fn Survey.arc_of(self, lead: Lead) -> [Point] {
+  match lead {
+    :first => @first_arc
+    :second => @second_arc
+  }
+}
+
+// How many words are read before the scene at this position.
+pub fn Survey.words_before(self, at: Size) -> Int { @first_arc[at].words }
+
+// Scenes are numbered from 1, and one that's set aside has no number.
+pub fn Survey.number_of(self, id: SceneId) -> Int? {
+  (try @order.find_where(scene => scene.id == id)) + 1
+}
+
+// The stretches of both kinds, in the order in which they begin.
+pub fn Survey.stretches(self) -> List<Stretch> {
+  (@apart + @still).sorted_by(stretch => stretch.from)
+}
