@@ -1,0 +1,74 @@
+import test_tabs { css, open_tab }
+import ./page_helpers { carry, move, open_book, titles }
+
+with test_tabs
+
+test "a first visit shows the sample book" {
+  tab = open_tab("/")
+  expect tab.texts(css(".summary")) == ["Nora and Idris · 21 scenes · 53,500 words"]
+}
+
+test "cards are numbered down and then across, and what's set aside isn't counted" {
+  tab = open_book()
+  expect tab.texts(css(".scene h3"))
+    == ["1 Ball", "2 Letter", "3 Voyage", "4 Kiss", "5 Vows", "Dream"]
+  expect tab.texts(css(".summary")) == ["Ann and Bo · 5 scenes · 10,000 words"]
+  expect tab.texts(css(".stage:not(.aside) .tally"))
+    == ["2 scenes · 3,000 words", "2 scenes · 4,500 words", "1 scene · 2,500 words"]
+}
+
+test "a card gives its length, its viewpoint and each lead's part" {
+  tab = open_book()
+  expect tab.texts(css("[data-scene='1'] :is(.facts, .part)"))
+    == ["1,000 words · Ann’s view", "Ann +2", "Bo −1"]
+  expect tab.texts(css("[data-scene='3'] :is(.facts, .part)"))
+    == ["3,000 words · Bo’s view", "Ann (absent)", "Bo"]
+}
+
+test "a dragged card stays where it's dropped, after a reload too" {
+  tab = open_book()
+  tab.point_at(css("[data-scene='1']"), 80.0, 10.0)
+  tab.pointer_down()
+  tab.point_at(css(".stage[aria-label='Reunion'] .cards"), 80.0, 300.0)
+  tab.pointer_up()
+  tab.reload()
+  expect titles(tab, "Meeting") == ["Letter"] and titles(tab, "Reunion") == ["Vows", "Ball"]
+}
+
+test "a payoff is flagged for as long as it precedes its setup" {
+  tab = open_book()
+  expect tab.count(css(".flag")) == 0
+  move(tab, "Vows", ["left"])
+  expect tab.texts(css(".flag")) == ["Before its setup, “Kiss”"]
+  expect tab.count(css("[data-scene='5'] .flag")) == 1
+  move(tab, "Kiss", ["up", "up"])
+  expect tab.count(css(".flag")) == 0
+}
+
+test "setting a setup aside flags its payoff" {
+  tab = open_book()
+  move(tab, "Kiss", ["right", "right"])
+  expect titles(tab, "Set aside").has("Kiss")
+  expect tab.texts(css(".flag")) == ["Its setup, “Kiss”, is set aside"]
+}
+
+test "a move is undone and redone, and one that's abandoned leaves nothing to undo" {
+  tab = open_book()
+  carry(tab, "Ball", ["down"])
+  tab.press("escape")
+  expect titles(tab, "Meeting") == ["Ball", "Letter"] and tab.is_disabled("Undo")
+  move(tab, "Ball", ["down"])
+  tab.click("Undo")
+  expect titles(tab, "Meeting") == ["Ball", "Letter"]
+  tab.click("Redo")
+  expect titles(tab, "Meeting") == ["Letter", "Ball"] and tab.is_disabled("Redo")
+}
+
+test "two tabs keep each other's moves, and neither can undo the other's" {
+  tab = open_book()
+  other = open_tab("/")
+  move(tab, "Ball", ["down"])
+  move(other, "Voyage", ["down"])
+  expect tab.texts(css(".scene .title")) == ["Letter", "Ball", "Kiss", "Voyage", "Vows", "Dream"]
+  expect tab.is_disabled("Undo") and other.is_enabled("Undo")
+}

@@ -1,0 +1,103 @@
+// What the page tests share. Their figures are worked out by hand from `small_book`.
+import json
+import test_tabs { BrowserTab, css, open_tab }
+import ./rules/board { Board }
+import ./rules/book { Book, Person }
+import ./rules/scene { Lead, Part, Scene }
+import ./rules/stage { Stage }
+
+// Ten thousand words, so that each hundred is one percent.
+//
+//   Scene    Words  Viewpoint  Ann     Bo
+//   Ball     1,000  Ann        +2      −1
+//   Letter   2,000  Ann         0      away
+//   Voyage   3,000  Bo         away     0
+//   Kiss     1,500  other      +3      +4     pays off Letter
+//   Vows     2,500  Bo         −1      +2     pays off Kiss
+//   Dream    9,000  Ann        +5      +5     is set aside
+pub fn small_book() -> Book {
+  (ann, bo, away) = (Lead.first, Lead.second, Part { appears: false })
+  ball = Scene {
+    id: 1,
+    title: "Ball",
+    words: 1000,
+    viewpoint: ann,
+    first: Part { shift: 2 },
+    second: Part { shift: -1 },
+  }
+
+  letter = Scene { id: 2, title: "Letter", words: 2000, viewpoint: ann, second: away }
+  voyage = Scene {
+    id: 3,
+    title: "Voyage",
+    words: 3000,
+    viewpoint: bo,
+    first: away,
+    notes: "Gulls.",
+  }
+
+  kiss = Scene {
+    id: 4,
+    title: "Kiss",
+    words: 1500,
+    first: Part { shift: 3 },
+    second: Part { shift: 4 },
+    setups: [2],
+  }
+
+  vows = Scene {
+    id: 5,
+    title: "Vows",
+    words: 2500,
+    viewpoint: bo,
+    first: Part { shift: -1 },
+    second: Part { shift: 2 },
+    setups: [4],
+  }
+
+  dream = Scene {
+    id: 6,
+    title: "Dream",
+    words: 9000,
+    viewpoint: ann,
+    first: Part { shift: 5 },
+    second: Part { shift: 5 },
+    notes: "Too strange?",
+  }
+
+  stages = [
+    Stage { name: "Meeting", scenes: [ball, letter] },
+    Stage { name: "Middle", scenes: [voyage, kiss] },
+    Stage { name: "Reunion", scenes: [vows] },
+  ]
+
+  Book {
+    title: "Small",
+    first: Person { name: "Ann", opening_trust: 1 },
+    second: Person { name: "Bo" },
+    long_stretch: 5000,
+    board: Board.of(stages, [dream]) else panic("an id repeats"),
+  }
+}
+
+pub fn open_book(book: Book = small_book()) -> BrowserTab {
+  tab = open_tab("/")
+  tab.store(:unsent, "book", json.encode(book))
+  tab.reload()
+  tab
+}
+
+// Moves a card by the keys, without putting it down.
+pub fn carry(tab: BrowserTab, title: Str, keys: [Str]) {
+  tab.press_in("Move {title}", "enter")
+  for key in keys { tab.press(key) }
+}
+
+pub fn move(tab: BrowserTab, title: Str, keys: [Str]) {
+  carry(tab, title, keys)
+  tab.press("enter")
+}
+
+pub fn titles(tab: BrowserTab, column: Str) -> List<Text> {
+  tab.texts(css(".stage[aria-label='{column}'] .scene .title"))
+}

@@ -1,0 +1,54 @@
+// A scene's card on the board.
+import icons { Icon }
+import ../desk
+import ../rules/scene { Lead, Scene }
+import ../rules/wording { signed, words_text }
+
+pub view Card(scene: Scene) {
+  live teller = if scene.viewpoint is some(lead) {
+    "{desk.book.name_of(lead)}’s view"
+  } else {
+    "Other view"
+  }
+
+  <article class="scene tone-{scene.viewpoint?.name else "other"}" data-scene={scene.id}>
+    <h3>
+      if desk.survey.number_of(scene.id) is some(number) {
+        <span class="ordinal">"{number} "</span>
+      }
+      <span class="title">{scene.name()}</span>
+    </h3>
+    <p class="facts">"{words_text(scene.words)} · " <span class="teller">{@teller}</span></p>
+    <p class="parts">
+      for lead in Lead.all { <PartChip scene={scene} lead={lead}/> }
+      if not scene.notes.is_blank() {
+        <span class="has-notes" role="img" aria-label="Has notes" data-tip={scene.notes}>
+          <Icon name={icons.sticky_note}/>
+        </span>
+      }
+    </p>
+    <Flags scene={scene}/>
+  </article>
+}
+
+// Whether a lead is in the scene, and how their trust shifts.
+view PartChip(scene: Scene, lead: Lead) {
+  live shift = scene.part(lead).shift
+
+  <span class="part tone-{lead.name}" class.absent={not scene.has(lead)}>
+    <span class="who">{desk.book.name_of(lead)}</span>
+    if not scene.has(lead) { <span class="sr-only">" (absent)"</span> }
+    if @shift != 0 { <b>" {signed(@shift)}"</b> }
+  </span>
+}
+
+view Flags(scene: Scene) {
+  for flag in desk.survey.early_payoffs.filter(it => it.payoff == scene.id) key flag.setup {
+    <p class="flag"><Icon name={icons.flag}/>"Before its setup, “{desk.name_of(flag.setup)}”"</p>
+  }
+  for flag in desk.stranded.filter(it => it.payoff == scene.id) key flag.setup {
+    <p class="flag">
+      <Icon name={icons.flag}/>"Its setup, “{desk.name_of(flag.setup)}”, is set aside"
+    </p>
+  }
+}

@@ -1,0 +1,34 @@
+// The book's title, and the buttons that act on the whole book.
+import icons { Icon }
+import ../desk
+import ../rules/outline
+
+pub view Toolbar() {
+  <header class="toolbar">
+    <span class="emblem"><Icon name={icons.book_heart}/></span>
+    <hgroup>
+      <h1>{desk.book.name()}</h1>
+      <p class="summary">{outline.summary(desk.book)}</p>
+    </hgroup>
+    <div class="actions">
+      <button
+        class="ghost icon"
+        aria-label="Undo"
+        data-tip="Undo"
+        disabled={not desk.can_undo}
+        on.click={desk.step_back()}
+      >
+        <Icon name={icons.undo_2}/>
+      </button>
+      <button
+        class="ghost icon"
+        aria-label="Redo"
+        data-tip="Redo"
+        disabled={not desk.can_redo}
+        on.click={desk.step_forward()}
+      >
+        <Icon name={icons.redo_2}/>
+      </button>
+    </div>
+  </header>
+}
