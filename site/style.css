@@ -23,9 +23,21 @@ body { background: var(--paper); }
   --tone-soft: color-mix(in oklab, var(--tone) 14%, var(--card));
 }
 
+/* The two kinds of lull differ in pattern as well as in color, since they often overlap. */
+.lull-apart { --lull: light-dark(#8a5a00, #f0c062); --lull-fill: rgb(240 175 50 / 22%); }
+
+.lull-still {
+  --lull: light-dark(#5b5480, #bcb4ea);
+  --lull-fill: repeating-linear-gradient(135deg, rgb(125 112 190 / 30%) 0 1.5px, transparent 1.5px 6px);
+}
+
+.panel { min-width: 0; padding: 0.6rem 0.8rem; border: 1px solid var(--border); border-radius: 0.6rem; background: var(--card); }
+.panel h2 { margin: 0; font: 600 1.05rem/1.4 var(--font-heading); }
+
+.overview { display: grid; gap: 0.5rem; padding: 0 1rem 0.6rem; }
 .app { display: grid; grid-template-columns: minmax(0, 1fr); }
 
 /* With room enough, the arcs stay in sight and only the board scrolls. */
 @media screen and (min-width: 60rem) and (min-height: 42rem) {
-  .app { grid-template-rows: auto minmax(0, 1fr); height: 100dvh; }
+  .app { grid-template-rows: auto clamp(16.5rem, 35dvh, 24rem) minmax(0, 1fr); height: 100dvh; }
 }

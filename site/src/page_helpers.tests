@@ -101,3 +101,15 @@ pub fn move(tab: BrowserTab, title: Str, keys: [Str]) {
 pub fn titles(tab: BrowserTab, column: Str) -> List<Text> {
   tab.texts(css(".stage[aria-label='{column}'] .scene .title"))
 }
+
+// The percentages that place each match on the chart, such as "10 50" for its left and its width.
+pub fn places(tab: BrowserTab, selector: Str) -> List<Text> {
+  var found = List<Text>()
+  for nth in 1..=tab.count(css(selector)) {
+    style = tab.attribute(css(":nth-child({nth} of {selector})"), "style") else ""
+    numbers = style.split(';').list().filter_map(rule => rule.cut(':').1?.trim().strip_suffix("%"))
+    found.push(numbers.map(number => copy number).join(" "))
+  }
+
+  found
+}

@@ -29,6 +29,13 @@ pub type Lull =
   | apart  // The couple don't share a scene.
   | still  // Neither lead's trust shifts.
 
+pub fn Lull.label(self) -> Text {
+  match self {
+    :apart => "Apart"
+    :still => "Nothing shifts"
+  }
+}
+
 pub fn Lull.covers(self, scene: Scene) -> Bool {
   match self {
     :apart => not (scene.has(:first) and scene.has(:second))

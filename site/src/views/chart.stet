@@ -1,0 +1,151 @@
+// Both leads' trust against the word count, with the long stretches shaded and who is on the page
+// shown beneath.
+import ../desk
+import ../plot { Scale }
+import ../rules/pacing { Lull, Stretch, word_count }
+import ../rules/scene { Lead, Scene }
+import ../rules/stage { position }
+import ../rules/wording { signed }
+
+live book = desk.book
+live survey = desk.survey
+live scale = Scale.around(@survey.first_arc + @survey.second_arc)
+
+pub view Chart() {
+  <section class="chart panel" aria-label="Trust">
+    <header>
+      <h2>"Trust"</h2>
+      <Legend/>
+    </header>
+    if @survey.words == 0 {
+      <p class="nothing">
+        "Add scenes to the stages below, and both leads’ trust will be drawn here."
+      </p>
+    } else {
+      <div class="frame">
+        <StageNames/>
+        <Arcs/>
+        for lead in Lead.all { <Lane lead={lead}/> }
+        <div class="axis">
+          for words in @scale.word_ticks() {
+            <span style.left="{@scale.x(words)}%">{words.with_commas()}</span>
+          }
+        </div>
+        <Slices/>
+      </div>
+    }
+  </section>
+}
+
+view Legend() {
+  <ul class="legend">
+    for lead in Lead.all {
+      points = @survey.arc_of(lead)
+      <li class="tone-{lead.name}">
+        <i class="line"></i>
+        "{@book.name_of(lead)} {signed(points[0].trust)} to {signed(points[points.size - 1].trust)}"
+      </li>
+    }
+    for lull in Lull.all {
+      <li><i class="swatch lull-{lull.name}"></i>{lull.label()}</li>
+    }
+    <li><i class="swatch told"></i>"Viewpoint"</li>
+    <li><i class="swatch present"></i>"Present"</li>
+  </ul>
+}
+
+// A box that's as wide as these words, and begins after those that are read before them.
+view Span(after: Int, words: Int, children: view(), ...div) {
+  <div style.left="{@scale.x(after)}%" style.width="{@scale.x(words)}%" ...>children()</div>
+}
+
+view StageNames() {
+  <div class="stages">
+    for at, stage in @book.board.stages key at {
+      words = word_count(stage.scenes)
+      if words > 0 {
+        <Span after={@survey.words_before(position(@book.board.stages, at, 0))} words={words}>
+          {stage.heading()}
+        </Span>
+      }
+    }
+  </div>
+}
+
+view Arcs() {
+  <div class="plot">
+    for stretch in @survey.stretches() key (stretch.lull, stretch.from) {
+      <Span
+        class="band lull-{stretch.lull.name}"
+        after={@survey.words_before(stretch.from)}
+        words={stretch.words}
+      >
+        {stretch.lull.label()}
+      </Span>
+    }
+    for trust in @scale.trust_ticks() {
+      <div class="level" class.zero={trust == 0} style.top="{@scale.y(trust)}%">
+        <span>{signed(trust)}</span>
+      </div>
+    }
+    <svg
+      viewBox="0 0 100 100"
+      preserveAspectRatio="none"
+      role="img"
+      aria-label="Each lead’s trust against the word count"
+    >
+      for lead in Lead.all {
+        curve = @scale.curve(@survey.arc_of(lead))
+        <g class="tone-{lead.name}">
+          <path class="wash" d="{curve} V {@scale.y(0)} H 0 Z"/>
+          <path class="arc" d={curve}/>
+        </g>
+      }
+    </svg>
+    for lead in Lead.all {
+      for at, point in @survey.arc_of(lead) key at {
+        <i
+          class="dot tone-{lead.name}"
+          style.left="{@scale.x(point.words)}%"
+          style.top="{@scale.y(point.trust)}%"
+        ></i>
+      }
+    }
+  </div>
+}
+
+// A strip that's solid where the lead has the viewpoint, and pale where they only appear.
+view Lane(lead: Lead) {
+  <div class="lane tone-{lead.name}">
+    <span class="lane-name">{@book.name_of(lead)}</span>
+    for at, scene in @survey.order {
+      if scene.has(lead) {
+        <Span
+          class={if scene.viewpoint == lead { "tells" } else { "appears" }}
+          after={@survey.words_before(at)}
+          words={scene.words}
+        ></Span>
+      }
+    }
+  </div>
+}
+
+// Pointing at any part of the chart says which scene that is.
+view Slices() {
+  <div class="slices">
+    for at, scene in @survey.order {
+      <Span
+        class="slice"
+        after={@survey.words_before(at)}
+        words={scene.words}
+        data-tip={describe(at, scene)}
+      ></Span>
+    }
+  </div>
+}
+
+fn describe(at: Size, scene: Scene) -> Text {
+  trust =
+    Lead.all.map(lead => "{@book.name_of(lead)} at {signed(@survey.arc_of(lead)[at + 1].trust)}")
+  "{at + 1}. {scene.name()} leaves {trust.join(" and ")}"
+}
