@@ -58,3 +58,11 @@ pub fn Lifted.last_setup(self) -> Scene? { @others.last_where(other => @scene.pa
 
 // The payoff that's read first, which the scene has to precede.
 pub fn Lifted.first_payoff(self) -> Scene? { @others.first_where(other => other.pays_off(@scene)) }
+
+pub fn Lifted.fits_somewhere(self) -> Bool {
+  for at in 0..=@others.size {
+    if fit(@scene, @others, at) == :fits { return true }
+  }
+
+  false
+}

@@ -17,6 +17,7 @@ test "two scenes that set each other up fit nowhere" {
   link(edit board, 2, 1)
   lifted = lift(board, 1) else panic("no scene")
   expect lifted.fit_at(0, 0) == :too_early and lifted.fit_at(0, 1) == :too_late
+  expect not lifted.fits_somewhere()
 }
 
 test "what each gap promises is what a move there does" (

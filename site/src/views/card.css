@@ -53,3 +53,6 @@ p { margin: 0; }
 }
 
 .flag :global(svg) { flex: none; }
+
+/* While a card is carried, its tag gives the verdict. */
+:global(.lifted) .flag { opacity: 0.3; }

@@ -1,6 +1,7 @@
 // A scene's card on the board.
 import icons { Icon }
 import ../desk
+import ../lifting
 import ../rules/scene { Lead, Scene }
 import ../rules/wording { signed, words_text }
 
@@ -13,7 +14,7 @@ pub view Card(scene: Scene) {
 
   <article class="scene tone-{scene.viewpoint?.name else "other"}" data-scene={scene.id}>
     <h3>
-      if desk.survey.number_of(scene.id) is some(number) {
+      if lifting.survey.number_of(scene.id) is some(number) {
         <span class="ordinal">"{number} "</span>
       }
       <span class="title">{scene.name()}</span>
@@ -42,6 +43,7 @@ view PartChip(scene: Scene, lead: Lead) {
   </span>
 }
 
+// These follow the saved book, since a card that grew or shrank would move the gap that's aimed at.
 view Flags(scene: Scene) {
   for flag in desk.survey.early_payoffs.filter(it => it.payoff == scene.id) key flag.setup {
     <p class="flag"><Icon name={icons.flag}/>"Before its setup, “{desk.name_of(flag.setup)}”"</p>

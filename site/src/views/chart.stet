@@ -1,14 +1,14 @@
 // Both leads' trust against the word count, with the long stretches shaded and who is on the page
 // shown beneath.
-import ../desk
+import ../lifting
 import ../plot { Scale }
 import ../rules/pacing { Lull, Stretch, word_count }
 import ../rules/scene { Lead, Scene }
 import ../rules/stage { position }
 import ../rules/wording { signed }
 
-live book = desk.book
-live survey = desk.survey
+live book = lifting.book
+live survey = lifting.survey
 live scale = Scale.around(@survey.first_arc + @survey.second_arc)
 
 pub view Chart() {

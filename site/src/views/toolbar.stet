@@ -1,6 +1,7 @@
 // The book's title, and the buttons that act on the whole book.
 import icons { Icon }
 import ../desk
+import ../lifting
 import ../rules/outline
 
 pub view Toolbar() {
@@ -8,7 +9,7 @@ pub view Toolbar() {
     <span class="emblem"><Icon name={icons.book_heart}/></span>
     <hgroup>
       <h1>{desk.book.name()}</h1>
-      <p class="summary">{outline.summary(desk.book)}</p>
+      <p class="summary">{outline.summary(lifting.book)}</p>
     </hgroup>
     <div class="actions">
       <button

@@ -1,0 +1,39 @@
+// The scene that's being carried, and the book as it would be if that were put down now. Nothing is
+// saved until it is.
+import extra/sortable
+import ./desk
+import ./rules/board { Place }
+import ./rules/book { Book }
+import ./rules/landing { Lifted, lift }
+import ./rules/scene { SceneId }
+import ./rules/setups { stranded_payoffs }
+import ./rules/survey { Survey }
+
+// The last list is of the scenes that are set aside.
+live lists = desk.book.board.stages.map(stage => stage.scenes) + [desk.book.board.aside]
+
+pub live drag =
+  sortable.board(@lists, scene => scene.id, scene => scene.name(), on.move: put_down(value))
+
+live lifted_id = @drag.planned?.id
+pub live lifted: Lifted? = if @lifted_id is some(id) { lift(desk.book.board, id) } else { none }
+pub live target: Place? = @drag.planned.map(move => place_of(move.to))
+
+// Every figure is drawn from these, so the arcs bend while a scene is still in the air.
+pub live book = with_move(desk.book, @lifted_id, @target)
+pub live survey = Survey.of(@book)
+pub live stranded = stranded_payoffs(@survey.order, @book.board.aside)
+
+fn place_of(gap: sortable.Place) -> Place {
+  Place { stage: if gap.list + 1 < @lists.size { gap.list } else { none }, row: gap.index }
+}
+
+fn with_move(take moved: Book, id: SceneId?, to: Place?) -> Book {
+  if id is some(scene) and to is some(place) { moved.board.move(scene, place) }
+  moved
+}
+
+fn put_down(move: sortable.Move<SceneId>) {
+  place = place_of(move.to)
+  desk.change(it => it.board.move(move.id, place))
+}

@@ -1,0 +1,75 @@
+import test_tabs { BrowserTab, css }
+import ./page_helpers { carry, move, open_book, places, small_book, titles }
+
+with test_tabs
+
+// What the gap above a card says, or with `is_below` the gap under a column's last.
+fn gap(tab: BrowserTab, scene: Int, is_below: Bool = false) -> Text {
+  below = if is_below { ".below " } else { "" }
+  tab.name_of(css("[data-scene='{scene}'] ~ {below}.gap"))
+}
+
+test "a lifted scene is offered the gaps between its setup and its payoff" {
+  tab = open_book()
+  expect tab.count(css(".gap")) == 0
+  carry(tab, "Kiss", [])
+  expect [gap(tab, 1), gap(tab, 2)] == ["Before its setup", "Before its setup"]
+  expect [gap(tab, 2, is_below: true), gap(tab, 3), gap(tab, 3, is_below: true), gap(tab, 5)].all(
+    it => it == "Fits here"
+  )
+  expect gap(tab, 5, is_below: true) == "After its payoff"
+  expect tab.texts(css("[data-scene='2'] ~ .limit")) == ["Its setup"]
+  expect tab.texts(css("[data-scene='5'] ~ .limit")) == ["Its payoff"]
+  expect tab.texts(css(".advice")) == ["“Kiss” can go between “Letter” and “Vows”."]
+  tab.press("escape")
+  expect tab.count(css(".gap, .tag")) == 0
+}
+
+test "the carried card gives a verdict on each place that it passes" {
+  tab = open_book()
+  carry(tab, "Kiss", [])
+  expect tab.texts(css(".verdict")) == ["Fits here"]
+  tab.press("left")
+  expect tab.texts(css(".verdict")) == ["Before its setup"]
+  for key in ["right", "right", "down"] { tab.press(key) }
+  expect tab.texts(css(".verdict")) == ["After its payoff"]
+  tab.press("right")
+  expect tab.texts(css(".verdict")) == ["Won’t count"]
+}
+
+test "an empty stage is offered too" {
+  var book = small_book()
+  book.board.add_stage("Epilogue")
+  tab = open_book(book)
+  carry(tab, "Kiss", [])
+  expect tab.name_of(css(".stage[aria-label='Epilogue'] .gap")) == "After its payoff"
+}
+
+test "a scene whose payoff precedes its setup fits nowhere" {
+  tab = open_book()
+  move(tab, "Vows", ["left", "left"])
+  carry(tab, "Kiss", [])
+  expect tab.count(css(".gap[data-fit='fits']")) == 0
+  expect tab.texts(css(".advice"))
+    == ["“Kiss” fits nowhere: it has to follow “Letter” but precede “Vows”."]
+}
+
+test "the figures follow a carried scene, but nothing is saved until it's put down" {
+  tab = open_book()
+  carry(tab, "Dream", ["left"])
+  expect tab.texts(css(".summary")) == ["Ann and Bo · 6 scenes · 19,000 words"]
+  expect places(tab, ".dot.tone-first").size == 7
+  tab.reload()
+  expect titles(tab, "Set aside") == ["Dream"]
+  expect tab.texts(css(".summary")) == ["Ann and Bo · 5 scenes · 10,000 words"]
+}
+
+test "a touch that's interrupted puts the card back" {
+  tab = open_book()
+  tab.finger_down("Move Ball", 10.0, 20.0)
+  tab.finger_move(css("[data-scene='4']"), 60.0, 60.0)
+  expect tab.texts(css("[data-scene='1'] h3")) == ["3 Ball"]
+  tab.cancel_touch()
+  expect tab.texts(css("[data-scene='1'] h3")) == ["1 Ball"]
+  expect titles(tab, "Meeting") == ["Ball", "Letter"] and tab.count(css(".gap")) == 0
+}
