@@ -34,8 +34,18 @@ body { background: var(--paper); }
 .panel { min-width: 0; padding: 0.6rem 0.8rem; border: 1px solid var(--border); border-radius: 0.6rem; background: var(--card); }
 .panel h2 { margin: 0; font: 600 1.05rem/1.4 var(--font-heading); }
 
-.overview { display: grid; gap: 0.5rem; padding: 0 1rem 0.6rem; }
+.overview { display: grid; grid-template-columns: minmax(0, 1fr); gap: 0.5rem; padding: 0 1rem 0.6rem; }
 .app { display: grid; grid-template-columns: minmax(0, 1fr); }
+
+@media (min-width: 36rem) {
+  .overview { grid-template-columns: 1fr 1fr; }
+  .overview > :first-child { grid-column: span 2; }
+}
+
+@media (min-width: 60rem) {
+  .overview { grid-template-columns: minmax(0, 1fr) clamp(13rem, 20vw, 22rem) clamp(12rem, 16vw, 18rem); grid-template-rows: minmax(0, 1fr); }
+  .overview > :first-child { grid-column: auto; }
+}
 
 /* With room enough, the arcs stay in sight and only the board scrolls. */
 @media screen and (min-width: 60rem) and (min-height: 42rem) {

@@ -56,3 +56,5 @@ p { margin: 0; }
 
 /* While a card is carried, its tag gives the verdict. */
 :global(.lifted) .flag { opacity: 0.3; }
+
+.lull { position: absolute; inset: 0 auto 0 3px; width: 1.3rem; background: var(--lull-fill); pointer-events: none; }

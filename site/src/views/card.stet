@@ -2,8 +2,14 @@
 import icons { Icon }
 import ../desk
 import ../lifting
-import ../rules/scene { Lead, Scene }
+import ../rules/scene { Lead, Scene, SceneId }
 import ../rules/wording { signed, words_text }
+
+// Scrolls to a scene's card, and gives it the focus.
+pub fn show_card(id: SceneId) {
+  Window.focus("scene-{id}")
+  Window.scroll_into_view("scene-{id}")
+}
 
 pub view Card(scene: Scene) {
   live teller = if scene.viewpoint is some(lead) {
@@ -17,7 +23,7 @@ pub view Card(scene: Scene) {
       if lifting.survey.number_of(scene.id) is some(number) {
         <span class="ordinal">"{number} "</span>
       }
-      <span class="title">{scene.name()}</span>
+      <span class="title" id="scene-{scene.id}" tabindex="-1">{scene.name()}</span>
     </h3>
     <p class="facts">"{words_text(scene.words)} · " <span class="teller">{@teller}</span></p>
     <p class="parts">
@@ -29,6 +35,7 @@ pub view Card(scene: Scene) {
       }
     </p>
     <Flags scene={scene}/>
+    <LullMarks scene={scene}/>
   </article>
 }
 
@@ -52,5 +59,13 @@ view Flags(scene: Scene) {
     <p class="flag">
       <Icon name={icons.flag}/>"Its setup, “{desk.name_of(flag.setup)}”, is set aside"
     </p>
+  }
+}
+
+// A strip down the card's edge for each long stretch that it's in, shaded as on the chart.
+view LullMarks(scene: Scene) {
+  number = lifting.survey.number_of(scene.id) else return
+  for stretch in lifting.survey.stretches().filter(it => it.from < number <= it.to) key stretch.lull {
+    <span class="lull lull-{stretch.lull.name}" role="img" aria-label="In a long stretch: {stretch.lull.label()}"></span>
   }
 }

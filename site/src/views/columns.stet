@@ -4,6 +4,7 @@ import ../desk
 import ../lifting
 import ../rules/pacing { word_count }
 import ../rules/wording { words_text }
+import ./balance { ViewpointBar }
 import ./card { Card }
 import ./landing_marks { Advice, CardMarks, EmptyStageMark }
 
@@ -16,6 +17,7 @@ pub view Columns() {
           <p class="tally">
             "{stage.scenes.size.with_noun("scene", "scenes")} · {words_text(word_count(stage.scenes))}"
           </p>
+          <ViewpointBar scenes={stage.scenes}/>
         </header>
         <EmptyStageMark stage={at}/>
         <Cards stage={at} label={stage.heading()}/>
