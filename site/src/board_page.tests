@@ -1,5 +1,5 @@
 import test_tabs { css, open_tab }
-import ./page_helpers { carry, move, open_book, titles }
+import ./page_helpers { card, carry, move, open_book, titles }
 
 with test_tabs
 
@@ -19,10 +19,8 @@ test "cards are numbered down and then across, and what's set aside isn't counte
 
 test "a card gives its length, its viewpoint and each lead's part" {
   tab = open_book()
-  expect tab.texts(css("[data-scene='1'] :is(.facts, .part)"))
-    == ["1,000 words · Ann’s view", "Ann +2", "Bo −1"]
-  expect tab.texts(css("[data-scene='3'] :is(.facts, .part)"))
-    == ["3,000 words · Bo’s view", "Ann (absent)", "Bo"]
+  expect card(tab, 1) == ["1,000 words · Ann’s view", "Ann +2", "Bo −1"]
+  expect card(tab, 3) == ["3,000 words · Bo’s view", "Ann (absent)", "Bo"]
 }
 
 test "a dragged card stays where it's dropped, after a reload too" {

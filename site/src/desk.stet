@@ -1,16 +1,20 @@
 // The book that's being worked on. Every change to it comes through here, and is saved at once.
 import storage
 import extra/undo
+import widgets/toasts
 import ./rules/book { Book }
-import ./rules/scene { SceneId }
+import ./rules/scene { Scene, SceneId }
 import ./rules/setups { stranded_payoffs }
 import ./rules/survey { Survey }
 import ./sample
 
 var history = undo.History<Book>.new(max_steps: 200)
 
+// The field that the latest step was typed in, while more typing there would join that step.
+var last_field: Text? = none
+
 // Once another tab has changed the book, an Undo here would erase that tab's work.
-live saved = storage.slot("book", sample.book(), area: :unsent, on.outside_change: @history.clear())
+live saved = storage.slot("book", sample.book(), area: :unsent, on.outside_change: forget_history())
 
 pub live book = @saved.value
 pub live survey = Survey.of(@book)
@@ -19,25 +23,54 @@ pub live stranded = stranded_payoffs(@survey.order, @book.board.aside)
 pub live can_undo = @history.can_undo()
 pub live can_redo = @history.can_redo()
 
-// Makes a change as one step of Undo.
-pub fn change(make_change: pure fn(edit Book)) {
+// Makes a change as one step of Undo. A run of changes from the same `field` is one step too.
+pub fn change(make_change: pure fn(edit Book), field: Text? = none) {
   before = @saved.change(it => {
     was = copy it
     make_change(edit it)
     was
   })
 
-  if before != @book { @history.record(before) }
+  if before == @book { return }
+  if field is none or field != @last_field { @history.record(before) }
+  end_step()
+  @last_field = field
 }
+
+pub fn change_scene(id: SceneId, make_change: pure fn(edit Scene), field: Text? = none) {
+  change(it => it.board.change_scene(id, make_change), field: field.map(name => "{name} of {id}"))
+}
+
+pub fn end_typing() { @last_field = none }
 
 pub fn step_back() {
   var earlier = copy @book
   if @history.undo(edit earlier) { @saved.set(earlier) }
+  end_step()
 }
 
 pub fn step_forward() {
   var later = copy @book
   if @history.redo(edit later) { @saved.set(later) }
+  end_step()
+}
+
+fn forget_history() {
+  @history.clear()
+  end_step()
+}
+
+// An offer to undo goes as soon as anything else happens, since it would then undo the wrong thing.
+fn end_step() {
+  end_typing()
+  offer_undo.stop()
+}
+
+// Says what the latest change did, with a button that takes it back.
+pub action offer_undo(news: Text) {
+  restart if running
+
+  if await toasts.show_with_button(news, "Take it back") { step_back() }
 }
 
 pub fn name_of(id: SceneId) -> Text { @book.board.scene(id)?.name() else "" }

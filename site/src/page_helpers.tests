@@ -113,3 +113,10 @@ pub fn places(tab: BrowserTab, selector: Str) -> List<Text> {
 
   found
 }
+
+pub fn open_scene(tab: BrowserTab, id: Int) { tab.click(css("[data-scene='{id}']")) }
+
+// A card's length and viewpoint, and then each lead's part.
+pub fn card(tab: BrowserTab, id: Int) -> List<Text> {
+  tab.texts(css("[data-scene='{id}'] :is(.facts, .part)"))
+}

@@ -163,6 +163,12 @@ pub fn Board.rewrite(edit self, scene: Scene) {
   @put(scene, place)
 }
 
+pub fn Board.change_scene(edit self, id: SceneId, make_change: pure fn(edit Scene)) {
+  var scene = @scene(id) else return
+  make_change(edit scene)
+  @rewrite(scene)
+}
+
 // Deletes a scene for good. Its payoffs forget it, or a later scene that got its id would become
 // their setup.
 pub fn Board.delete(edit self, id: SceneId) {

@@ -16,7 +16,5 @@ pub fn board_of(columns: [List<SceneId>], aside: [SceneId] = []) -> Board {
 pub fn ids(scenes: [Scene]) -> List<SceneId> { scenes.map(scene => scene.id) }
 
 pub fn link(edit board: Board, payoff: SceneId, setup: SceneId) {
-  var scene = board.scene(payoff) else panic("the test has no such scene")
-  scene.setups.push(setup)
-  board.rewrite(scene)
+  board.change_scene(payoff, scene => scene.setups.push(setup))
 }

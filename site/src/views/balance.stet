@@ -14,14 +14,22 @@ pub view Balance() {
     <h3>"Viewpoint"</h3>
     <dl class="told">
       for lead in Lead.all {
-        <Share class="tone-{lead.name}" name={@book.name_of(lead)} words={@survey.viewpoints.of(lead)}/>
+        <Share
+          class="tone-{lead.name}"
+          name={@book.name_of(lead)}
+          words={@survey.viewpoints.of(lead)}
+        />
       }
       <Share class="tone-other" name="Others" words={@survey.viewpoints.others}/>
     </dl>
     <h3>"Present"</h3>
     <dl class="present">
       for lead in Lead.all {
-        <Share class="tone-{lead.name}" name={@book.name_of(lead)} words={words_with(@survey.order, [lead])}/>
+        <Share
+          class="tone-{lead.name}"
+          name={@book.name_of(lead)}
+          words={words_with(@survey.order, [lead])}
+        />
       }
       <Share class="together" name="Together" words={words_with(@survey.order, Lead.all)}/>
     </dl>
@@ -40,7 +48,8 @@ view Share(name: Str, words: Int, ...div) {
 // A thin bar that splits some scenes' words by viewpoint.
 pub view ViewpointBar(scenes: [Scene]) {
   live told = viewpoints(scenes)
-  live shares = [@told.first, @told.second, @told.others].map(words => percent(words, word_count(scenes)))
+  live shares =
+    [@told.first, @told.second, @told.others].map(words => percent(words, word_count(scenes)))
   live label = "Viewpoint: {@book.name_of(:first)} {@shares[0]}%, {@book.name_of(:second)} {@shares[1]}%, others {@shares[2]}%"
 
   <div class="split-bar" role="img" aria-label={@label} data-tip={@label}>

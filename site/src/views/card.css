@@ -13,6 +13,13 @@
 h3 { margin: 0; font: 600 0.95rem/1.2 var(--font-heading); text-wrap: wrap; }
 p { margin: 0; }
 
+/* The title is a button for the keyboard's sake. A press goes through it, so that it can start a drag. */
+.title { display: block; padding: 0; font: inherit; text-align: start; pointer-events: none; scroll-margin: 4rem 2rem; }
+.scene:hover .title { color: var(--primary-text); }
+.title:focus { outline: none; }
+.scene:has(.title:focus) { outline: 2px solid var(--ring); }
+
+
 /* The number has a gutter of its own, so that renumbering never changes a card's height. */
 .ordinal {
   position: absolute;

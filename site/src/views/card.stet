@@ -1,6 +1,7 @@
 // A scene's card on the board.
 import icons { Icon }
 import ../desk
+import ../editing
 import ../lifting
 import ../rules/scene { Lead, Scene, SceneId }
 import ../rules/wording { signed, words_text }
@@ -18,12 +19,16 @@ pub view Card(scene: Scene) {
     "Other view"
   }
 
-  <article class="scene tone-{scene.viewpoint?.name else "other"}" data-scene={scene.id}>
+  <article
+    class="scene tone-{scene.viewpoint?.name else "other"}"
+    data-scene={scene.id}
+    on.click={editing.open(scene.id)}
+  >
     <h3>
       if lifting.survey.number_of(scene.id) is some(number) {
         <span class="ordinal">"{number} "</span>
       }
-      <span class="title" id="scene-{scene.id}" tabindex="-1">{scene.name()}</span>
+      <button class="plain title" id="scene-{scene.id}">{scene.name()}</button>
     </h3>
     <p class="facts">"{words_text(scene.words)} · " <span class="teller">{@teller}</span></p>
     <p class="parts">
@@ -51,7 +56,7 @@ view PartChip(scene: Scene, lead: Lead) {
 }
 
 // These follow the saved book, since a card that grew or shrank would move the gap that's aimed at.
-view Flags(scene: Scene) {
+pub view Flags(scene: Scene) {
   for flag in desk.survey.early_payoffs.filter(it => it.payoff == scene.id) key flag.setup {
     <p class="flag"><Icon name={icons.flag}/>"Before its setup, “{desk.name_of(flag.setup)}”"</p>
   }
@@ -65,7 +70,13 @@ view Flags(scene: Scene) {
 // A strip down the card's edge for each long stretch that it's in, shaded as on the chart.
 view LullMarks(scene: Scene) {
   number = lifting.survey.number_of(scene.id) else return
-  for stretch in lifting.survey.stretches().filter(it => it.from < number <= it.to) key stretch.lull {
-    <span class="lull lull-{stretch.lull.name}" role="img" aria-label="In a long stretch: {stretch.lull.label()}"></span>
+
+  for stretch in lifting.survey.stretches().filter(it => it.from < number <= it.to)
+      key stretch.lull {
+    <span
+      class="lull lull-{stretch.lull.name}"
+      role="img"
+      aria-label="In a long stretch: {stretch.lull.label()}"
+    ></span>
   }
 }

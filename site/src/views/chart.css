@@ -49,4 +49,5 @@ svg { width: 100%; height: 100%; overflow: visible; }
 .axis span { translate: -50%; }
 
 .frame > .slices { position: absolute; inset: 1.3rem 0 1.1rem; }
+.slice { cursor: pointer; }
 .slice:hover { background: color-mix(in oklab, var(--foreground) 7%, transparent); }

@@ -1,5 +1,6 @@
 // Both leads' trust against the word count, with the long stretches shaded and who is on the page
 // shown beneath.
+import ../editing
 import ../lifting
 import ../plot { Scale }
 import ../rules/pacing { Lull, Stretch, word_count }
@@ -130,15 +131,17 @@ view Lane(lead: Lead) {
   </div>
 }
 
-// Pointing at any part of the chart says which scene that is.
+// Pointing at any part of the chart says which scene that is, and a click opens it.
 view Slices() {
   <div class="slices">
     for at, scene in @survey.order {
       <Span
         class="slice"
+        role="presentation"
         after={@survey.words_before(at)}
         words={scene.words}
         data-tip={describe(at, scene)}
+        on.click={editing.open(scene.id)}
       ></Span>
     }
   </div>

@@ -21,7 +21,8 @@
 }
 
 .aside { border: 1px dashed var(--input); background: var(--paper); }
-h2 { margin: 0; font: 600 1.1rem/1.6rem var(--font-heading); }
+.heading { display: flex; align-items: center; margin-right: -0.35rem; }
+h2 { flex: 1; margin: 0; font: 600 1.1rem/1.6rem var(--font-heading); }
 .tally { margin: 0; color: var(--muted-foreground); font-size: 0.78rem; }
 
 .cards { flex: 1; align-content: start; gap: 0.55rem; min-height: 5rem; padding: 0.35rem 0.35rem 0.8rem; }

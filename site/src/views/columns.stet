@@ -1,6 +1,8 @@
 // The board: a column for each stage, and one for what's set aside.
+import icons { Icon }
 import extra/sortable
 import ../desk
+import ../editing
 import ../lifting
 import ../rules/pacing { word_count }
 import ../rules/wording { words_text }
@@ -13,7 +15,10 @@ pub view Columns() {
     for at, stage in lifting.book.board.stages key at {
       <section class="stage" aria-label={stage.heading()}>
         <header>
-          <h2>{stage.heading()}</h2>
+          <div class="heading">
+            <h2>{stage.heading()}</h2>
+            <AddScene stage={at} label="Add a scene to {stage.heading()}"/>
+          </div>
           <p class="tally">
             "{stage.scenes.size.with_noun("scene", "scenes")} · {words_text(word_count(stage.scenes))}"
           </p>
@@ -25,7 +30,9 @@ pub view Columns() {
     }
     <section class="stage aside" aria-label="Set aside">
       <header>
-        <h2>"Set aside"</h2>
+        <div class="heading">
+          <h2>"Set aside"</h2><AddScene stage={none} label="Add a scene to keep aside"/>
+        </div>
         <p class="tally">"Kept, but not counted"</p>
       </header>
       <Cards stage={none} label="Set aside"/>
@@ -43,4 +50,15 @@ view Cards(stage: Size?, label: Str) {
       <CardMarks scene={scene} stage={stage}/>
     }
   </sortable.Column>
+}
+
+view AddScene(stage: Size?, label: Str) {
+  <button
+    class="ghost icon small"
+    aria-label={label}
+    data-tip="Add a scene"
+    on.click={editing.add_scene(stage)}
+  >
+    <Icon name={icons.plus}/>
+  </button>
 }

@@ -12,7 +12,9 @@ live count = @survey.early_payoffs.size + lifting.stranded.size + @survey.stretc
 
 pub view Findings() {
   <section class="findings panel" aria-label="Worth a look">
-    <h2>"Worth a look " if @count > 0 { <span class="badge">"{@count}"</span> }</h2>
+    <h2>
+      "Worth a look " if @count > 0 { <span class="badge">"{@count}"</span> }
+    </h2>
     if @count == 0 {
       <p class="all-clear">
         <Icon name={icons.heart}/>
