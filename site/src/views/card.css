@@ -30,7 +30,7 @@ p { margin: 0; }
   text-align: center;
 }
 
-.facts { color: var(--muted-foreground); }
+.facts, .cast { color: var(--muted-foreground); }
 .teller { color: var(--tone-ink); }
 
 .parts { display: flex; flex-wrap: wrap; align-items: center; gap: 0.25rem; }
@@ -45,7 +45,8 @@ p { margin: 0; }
 
 .part.absent { border: 1px dashed var(--input); background: none; }
 .part.absent .who { color: var(--muted-foreground); text-decoration: line-through; }
-.has-notes { display: flex; margin-inline-start: auto; color: var(--muted-foreground); }
+.spacer { flex: 1; margin-left: -0.25rem; }
+.mark { display: flex; color: var(--muted-foreground); font-size: 0.65rem; }
 
 .flag {
   display: flex;

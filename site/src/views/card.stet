@@ -18,6 +18,7 @@ pub view Card(scene: Scene) {
   } else {
     "Other view"
   }
+  live setups = scene.setups.filter_map(id => desk.book.board.scene(id)).map(it => "“{it.name()}”").join(", ")
 
   <article
     class="scene tone-{scene.viewpoint?.name else "other"}"
@@ -33,12 +34,17 @@ pub view Card(scene: Scene) {
     <p class="facts">"{words_text(scene.words)} · " <span class="teller">{@teller}</span></p>
     <p class="parts">
       for lead in Lead.all { <PartChip scene={scene} lead={lead}/> }
+      <span class="spacer"></span>
+      if not @setups.is_empty() {
+        <span class="mark" role="img" aria-label="Pays off {@setups}" data-tip="Pays off {@setups}"><Icon name={icons.link}/></span>
+      }
       if not scene.notes.is_blank() {
-        <span class="has-notes" role="img" aria-label="Has notes" data-tip={scene.notes}>
+        <span class="mark" role="img" aria-label="Has notes" data-tip={scene.notes}>
           <Icon name={icons.sticky_note}/>
         </span>
       }
     </p>
+    if not scene.others.is_empty() { <p class="cast">"With {scene.others.join(", ")}"</p> }
     <Flags scene={scene}/>
     <LullMarks scene={scene}/>
   </article>

@@ -6,6 +6,7 @@ import ../desk
 import ../editing
 import ../rules/scene { Lead, Scene, Words }
 import ../rules/wording { signed }
+import ./scene_links { CastField, SetupsField }
 
 pub view SceneEditor() {
   scene = editing.scene else return
@@ -27,6 +28,8 @@ pub view SceneEditor() {
       <div class="pair">
         for lead in Lead.all { <PartFields scene={scene} lead={lead}/> }
       </div>
+      <CastField scene={scene}/>
+      <SetupsField scene={scene}/>
       <label>
         "Notes"
         <textarea

@@ -1,0 +1,43 @@
+import test_tabs { css, role }
+import ./page_helpers { open_book, open_scene }
+
+with test_tabs
+
+test "choosing a later scene as a setup flags the payoff, until it's taken off" {
+  tab = open_book()
+  open_scene(tab, 1)
+  tab.type("Pays off", "voy")
+  tab.click(role(:option, "3. Voyage"))
+  expect tab.texts(css("dialog .flag")) == ["Before its setup, “Voyage”"]
+  expect tab.name_of(css("[data-scene='1'] .mark")) == "Pays off “Voyage”"
+  tab.click(css(".chip-remove"))
+  expect tab.count(css(".flag")) == 0
+}
+
+test "a scene is offered every other as a setup, and says what it sets up" {
+  tab = open_book()
+  open_scene(tab, 4)
+  tab.press_in("Pays off", "down")
+  expect tab.texts(css("[role=option]")) == ["1. Ball", "3. Voyage", "5. Vows", "Dream (set aside)"]
+  expect tab.texts(css(".sets-up")) == ["Sets up 5. Vows"]
+}
+
+test "a name that's typed for one scene is offered for the next" {
+  tab = open_book()
+  open_scene(tab, 1)
+  tab.type("Who else appears", "Aunt Vi")
+  tab.press("enter")
+  tab.click("Next scene")
+  tab.type("Who else appears", "vi")
+  tab.click(role(:option, "Aunt Vi"))
+  tab.click("Done")
+  expect tab.texts(css(".cast")) == ["With Aunt Vi", "With Aunt Vi"]
+}
+
+test "a name that's left half entered goes to the scene that it was typed for" {
+  tab = open_book()
+  open_scene(tab, 1)
+  tab.type("Who else appears", "Aunt Vi")
+  tab.click("Next scene")
+  expect tab.texts(css(".scene:has(.cast) .title")) == ["Ball"]
+}
