@@ -39,10 +39,10 @@ test "the carried card gives a verdict on each place that it passes" {
 
 test "an empty stage is offered too" {
   var book = small_book()
-  book.board.add_stage("Epilogue")
+  book.board.add_stage(3)
   tab = open_book(book)
   carry(tab, "Kiss", [])
-  expect tab.name_of(css(".stage[aria-label='Epilogue'] .gap")) == "After its payoff"
+  expect tab.name_of(css(".stage[aria-label='Untitled stage'] .gap")) == "After its payoff"
 }
 
 test "a scene whose payoff precedes its setup fits nowhere" {

@@ -1,7 +1,7 @@
 // Where every scene is: in a stage's column, or set aside.
 import ./lemmas { all_but, row_added, scene_added, stage_set_aside, stages_swapped, with_scene }
 import ./scene { Scene, SceneId }
-import ./stage { Stage, as_read, reading_order }
+import ./stage { Stage, as_read, reading_order, splits_at }
 
 // A row of a stage's column, or of the scenes that are set aside if `stage` is none.
 pub data Place { stage: Size?, row: Size }
@@ -178,10 +178,14 @@ pub fn Board.delete(edit self, id: SceneId) {
   }
 }
 
-pub fn Board.add_stage(edit self, name: Str) {
+// Adds a stage that has no name or scenes yet, with `at` others before it.
+pub fn Board.add_stage(edit self, at: Size) {
   claim identical(as_read(@stages), as_read(old @stages))
 
-  @stages.push(Stage { name })
+  if at > @stages.size { return }
+  proof flat_map_join(@stages[..at], @stages[at..], stage => stage.scenes)
+  @stages.insert(at, Stage { name: "" })
+  proof splits_at(@stages, at)
 }
 
 pub fn Board.rename_stage(edit self, at: Size, name: Str) {

@@ -55,7 +55,8 @@ test "a deleted scene stops being a setup, even of a scene that's set aside" {
 
 test "stages are added, renamed and swapped" {
   var board = board_of([[1, 2], [3]])
-  board.add_stage("Epilogue")
+  board.add_stage(2)
+  board.rename_stage(2, "Epilogue")
   board.rename_stage(0, "Meeting")
   board.swap_stages(0)
   board.swap_stages(2)

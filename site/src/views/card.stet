@@ -18,7 +18,9 @@ pub view Card(scene: Scene) {
   } else {
     "Other view"
   }
-  live setups = scene.setups.filter_map(id => desk.book.board.scene(id)).map(it => "“{it.name()}”").join(", ")
+
+  live setups =
+    scene.setups.filter_map(id => desk.book.board.scene(id)).map(it => "“{it.name()}”").join(", ")
 
   <article
     class="scene tone-{scene.viewpoint?.name else "other"}"
@@ -36,7 +38,9 @@ pub view Card(scene: Scene) {
       for lead in Lead.all { <PartChip scene={scene} lead={lead}/> }
       <span class="spacer"></span>
       if not @setups.is_empty() {
-        <span class="mark" role="img" aria-label="Pays off {@setups}" data-tip="Pays off {@setups}"><Icon name={icons.link}/></span>
+        <span class="mark" role="img" aria-label="Pays off {@setups}" data-tip="Pays off {@setups}">
+          <Icon name={icons.link}/>
+        </span>
       }
       if not scene.notes.is_blank() {
         <span class="mark" role="img" aria-label="Has notes" data-tip={scene.notes}>

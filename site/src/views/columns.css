@@ -9,21 +9,13 @@
   scroll-padding-top: 5rem;
 }
 
-.stage { display: flex; flex-direction: column; border-radius: 0.6rem; background: var(--shelf); }
-
-.stage > header {
-  position: sticky;
-  top: 0;
-  z-index: 2;
-  padding: 0.45rem 0.6rem 0.35rem;
-  border-radius: 0.6rem 0.6rem 0 0;
-  background: inherit;
-}
-
+.stage { position: relative; display: flex; flex-direction: column; border-radius: 0.6rem; background: var(--shelf); }
 .aside { border: 1px dashed var(--input); background: var(--paper); }
-.heading { display: flex; align-items: center; margin-right: -0.35rem; }
-h2 { flex: 1; margin: 0; font: 600 1.1rem/1.6rem var(--font-heading); }
-.tally { margin: 0; color: var(--muted-foreground); font-size: 0.78rem; }
+
+/* A hint lies over its empty column, all of which still takes a card. */
+.hint { position: absolute; inset: 4.6rem 0.6rem auto; margin: 0; color: var(--muted-foreground); font-size: 0.8rem; text-align: center; }
+p.hint { pointer-events: none; }
+button.hint { height: 3.5rem; border: 1px dashed var(--input); }
 
 .cards { flex: 1; align-content: start; gap: 0.55rem; min-height: 5rem; padding: 0.35rem 0.35rem 0.8rem; }
 

@@ -1,41 +1,37 @@
 // The board: a column for each stage, and one for what's set aside.
-import icons { Icon }
 import extra/sortable
 import ../desk
 import ../editing
 import ../lifting
-import ../rules/pacing { word_count }
-import ../rules/wording { words_text }
-import ./balance { ViewpointBar }
 import ./card { Card }
 import ./landing_marks { Advice, CardMarks, EmptyStageMark }
+import ./stage_header { AsideHeader, StageHeader, add_stage }
 
 pub view Columns() {
+  live board = lifting.book.board
+
   <section class="board" aria-label="Scene board">
-    for at, stage in lifting.book.board.stages key at {
+    for at, stage in @board.stages key at {
       <section class="stage" aria-label={stage.heading()}>
-        <header>
-          <div class="heading">
-            <h2>{stage.heading()}</h2>
-            <AddScene stage={at} label="Add a scene to {stage.heading()}"/>
-          </div>
-          <p class="tally">
-            "{stage.scenes.size.with_noun("scene", "scenes")} · {words_text(word_count(stage.scenes))}"
-          </p>
-          <ViewpointBar scenes={stage.scenes}/>
-        </header>
+        <StageHeader at={at} stage={stage}/>
         <EmptyStageMark stage={at}/>
         <Cards stage={at} label={stage.heading()}/>
+        if stage.scenes.is_empty() and lifting.lifted is none {
+          <button class="ghost hint" on.click={editing.add_scene(at)}>
+            "Write the first scene"
+          </button>
+        }
       </section>
     }
+    if @board.stages.is_empty() {
+      <button class="ghost" on.click={add_stage(0)}>"Add a stage"</button>
+    }
     <section class="stage aside" aria-label="Set aside">
-      <header>
-        <div class="heading">
-          <h2>"Set aside"</h2><AddScene stage={none} label="Add a scene to keep aside"/>
-        </div>
-        <p class="tally">"Kept, but not counted"</p>
-      </header>
+      <AsideHeader/>
       <Cards stage={none} label="Set aside"/>
+      if @board.aside.is_empty() {
+        <p class="hint">"Drag a scene here to take it out of the book. It keeps its notes."</p>
+      }
     </section>
   </section>
   <Advice/>
@@ -50,15 +46,4 @@ view Cards(stage: Size?, label: Str) {
       <CardMarks scene={scene} stage={stage}/>
     }
   </sortable.Column>
-}
-
-view AddScene(stage: Size?, label: Str) {
-  <button
-    class="ghost icon small"
-    aria-label={label}
-    data-tip="Add a scene"
-    on.click={editing.add_scene(stage)}
-  >
-    <Icon name={icons.plus}/>
-  </button>
 }
