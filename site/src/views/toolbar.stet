@@ -3,6 +3,11 @@ import icons { Icon }
 import ../desk
 import ../lifting
 import ../rules/outline
+import ./outline_dialog { OutlineDialog }
+
+type Dialog = outline
+
+var open_dialog: Dialog? = none
 
 pub view Toolbar() {
   <header class="toolbar">
@@ -30,6 +35,8 @@ pub view Toolbar() {
       >
         <Icon name={icons.redo_2}/>
       </button>
+      <button class="primary" on.click={@open_dialog = :outline}><Icon name={icons.scroll_text}/>"Outline"</button>
     </div>
   </header>
+  if @open_dialog == :outline { <OutlineDialog on.close={@open_dialog = none}/> }
 }

@@ -1,0 +1,37 @@
+import test_tabs { css }
+import ./page_helpers { move, open_book }
+
+with test_tabs
+
+test "after some moves, the outline on the screen, in the file and on the clipboard is the board's" {
+  tab = open_book()
+  move(tab, "Ball", ["down"])
+  move(tab, "Vows", ["left"])
+  move(tab, "Dream", ["left"])
+  move(tab, "Voyage", ["right", "right"])
+  scenes: List<Text> = ["1. Letter", "2. Ball", "3. Vows", "4. Kiss", "5. Dream"]
+  expect tab.texts(css(".stage:not(.aside) .scene h3")) == scenes.map(it => it.replace(".", ""))
+
+  tab.click("Outline")
+  expect tab.texts(css(".outline h4")) == scenes
+  tab.click("Download")
+  tab.click("Copy")
+  [file] = tab.downloads() else panic("there should be one download")
+  text = file.text()
+  expect file.name == "Small.md" and tab.copied() == text
+  expect text.lines().filter(line => line.starts_with("##")).map(line => copy line) == [
+    "## Meeting", "### 1. Letter", "### 2. Ball", "## Middle", "### 3. Vows", "### 4. Kiss",
+    "## Reunion", "### 5. Dream",
+  ]
+  expect text.contains("Pays off scene 4, “Kiss” ⚠ which comes later")
+    and not text.contains("Gulls")
+}
+
+test "the outline shows a scene's details and notes" {
+  tab = open_book()
+  tab.click("Outline")
+  expect tab.texts(css(".entry"))[2]
+    == "3. Voyage 3,000 words, from Bo’s viewpoint With Bo Trust: Ann 0, Bo 0 Gulls."
+  tab.click("Close")
+  expect tab.count(css(".entry")) == 0
+}
