@@ -51,3 +51,15 @@ body { background: var(--paper); }
 @media screen and (min-width: 60rem) and (min-height: 42rem) {
   .app { grid-template-rows: auto clamp(16.5rem, 35dvh, 24rem) minmax(0, 1fr); height: 100dvh; }
 }
+
+/* The sheets for a scene and for the book. The chart stays clear behind them, to be watched. */
+.side-sheet { width: min(27rem, 100vw); max-width: 100vw; }
+.side-sheet::backdrop { background: rgb(40 20 20 / 8%); backdrop-filter: none; }
+.side-sheet h2 { margin: 0; font: italic 600 1.25rem var(--font-heading); }
+.side-sheet form { gap: 0.75rem; }
+.side-sheet [type="range"] { width: 100%; }
+.pair { display: grid; grid-template-columns: repeat(2, minmax(0, 1fr)); gap: 0.6rem; }
+
+.lead-fields { display: grid; gap: 0.3rem; padding: 0.6rem 0.7rem; border-radius: 0.5rem; background: var(--tone-soft); overflow-wrap: anywhere; }
+.lead-fields p { display: flex; justify-content: space-between; margin: 0; color: var(--tone-ink); }
+.lead-fields input { accent-color: var(--tone); --ring: var(--tone); }

@@ -1,3 +1,4 @@
+import widgets/dialog
 import widgets/toasts
 import widgets/tooltips
 import ./desk
@@ -10,10 +11,11 @@ import ./views/toolbar { Toolbar }
 
 view Page() {
   <main class="app" on.focusout={desk.end_typing()}>
-    <Toolbar/>
+    <div><Toolbar/></div>
     <div class="overview"><Chart/><Findings/><Balance/></div>
     <Columns/>
     <SceneEditor/>
+    <dialog.ConfirmDialog/>
     <toasts.ToastList/>
     <tooltips.Tooltips/>
   </main>

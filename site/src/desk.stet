@@ -1,4 +1,5 @@
 // The book that's being worked on. Every change to it comes through here, and is saved at once.
+import browser
 import storage
 import extra/undo
 import widgets/toasts
@@ -8,18 +9,23 @@ import ./rules/setups { stranded_payoffs }
 import ./rules/survey { Survey }
 import ./sample
 
+const storage_key = "book"
+
 var history = undo.History<Book>.new(max_steps: 200)
 
 // The field that the latest step was typed in, while more typing there would join that step.
 var last_field: Text? = none
 
 // Once another tab has changed the book, an Undo here would erase that tab's work.
-live saved = storage.slot("book", sample.book(), area: :unsent, on.outside_change: forget_history())
+live saved =
+  storage.slot(storage_key, sample.book(), area: :unsent, on.outside_change: forget_history())
 
 pub live book = @saved.value
 pub live survey = Survey.of(@book)
 pub live stranded = stranded_payoffs(@survey.order, @book.board.aside)
 
+pub live is_unreadable = @saved.is_unreadable
+pub live is_first_visit = @saved.found is none and not @is_unreadable
 pub live can_undo = @history.can_undo()
 pub live can_redo = @history.can_redo()
 
@@ -74,3 +80,8 @@ pub action offer_undo(news: Text) {
 }
 
 pub fn name_of(id: SceneId) -> Text { @book.board.scene(id)?.name() else "" }
+
+pub fn download_saved_text() {
+  text = Storage.get(:unsent, storage_key) else return
+  Files.download(File([text], "unreadable book.json"))
+}

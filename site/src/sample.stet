@@ -62,10 +62,10 @@ fn growing_close() -> List<Scene> {
       notes: "Keep the white cairn under the chapel and you can’t go wrong.",
     ),
     scene(6, "His father’s logbook", 2400, idris, here(1), here(2)),
-    scene(7, "In the harbour archive", 3200, nora, here(0), away, notes: "Too much history?"),
-    scene(8, "Idris rebuilds the engine", 2600, idris, away, here(0), others: ["Wee Col"]),
-    scene(9, "The island council meets", 2900, none, away, away, others: ["Mags", "Wee Col"]),
-    scene(10, "A call from head office", 2100, nora, here(-1), away, others: ["Mr. Pryce"]),
+    scene(7, "In the harbour archive", 5200, nora, here(0), away, notes: "Too much history?"),
+    scene(8, "Idris rebuilds the engine", 1900, idris, away, here(0), others: ["Wee Col"]),
+    scene(9, "The island council meets", 1900, none, away, away, others: ["Mags", "Wee Col"]),
+    scene(10, "A call from head office", 1800, nora, here(-1), away, others: ["Mr. Pryce"]),
   ]
 }
 

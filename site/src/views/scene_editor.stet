@@ -11,7 +11,7 @@ import ./scene_links { CastField, SetupsField }
 pub view SceneEditor() {
   scene = editing.scene else return
 
-  <dialog.Sheet side={:right} class="editor" aria-label="Scene" on.close={editing.close()}>
+  <dialog.Sheet side={:right} class="side-sheet" aria-label="Scene" on.close={editing.close()}>
     <Heading scene={scene}/>
     <form key={scene.id} on.submit={editing.close()}>
       <label>
@@ -125,7 +125,7 @@ view PartFields(scene: Scene, lead: Lead) {
   live name = desk.book.name_of(lead)
   live shift = scene.part(lead).shift
 
-  <div class="part-fields tone-{lead.name}">
+  <div class="lead-fields tone-{lead.name}">
     <label>
       <input
         type="checkbox"

@@ -1,11 +1,15 @@
 // The book's title, and the buttons that act on the whole book.
 import icons { Icon }
+import ../backups
 import ../desk
 import ../lifting
+import ../rules/book { Book }
 import ../rules/outline
+import ./book_sheet { BookSheet }
+import ./notices { Notices }
 import ./outline_dialog { OutlineDialog }
 
-type Dialog = outline
+type Dialog = outline | book
 
 var open_dialog: Dialog? = none
 
@@ -35,8 +39,14 @@ pub view Toolbar() {
       >
         <Icon name={icons.redo_2}/>
       </button>
+      <button class="ghost" on.click={@open_dialog = :book}><Icon name={icons.book_open}/>"Your book"</button>
       <button class="primary" on.click={@open_dialog = :outline}><Icon name={icons.scroll_text}/>"Outline"</button>
     </div>
   </header>
-  if @open_dialog == :outline { <OutlineDialog on.close={@open_dialog = none}/> }
+  <Notices on.start={if await backups.replace_with(Book.blank()) { @open_dialog = :book }}/>
+  match @open_dialog {
+    some(:outline) => <OutlineDialog on.close={@open_dialog = none}/>
+    some(:book) => <BookSheet on.close={@open_dialog = none}/>
+    none => {}
+  }
 }

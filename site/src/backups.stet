@@ -1,0 +1,42 @@
+// Saving the book to a file, and putting another in its place.
+import browser
+import json
+import widgets/dialog
+import widgets/toasts
+import ./desk
+import ./rules/book { Book }
+import ./rules/wording { file_name }
+import ./sample
+
+pub fn download() {
+  Files.download(File([json.encode(desk.book)], file_name(desk.book.name(), "json")))
+}
+
+// Returns false if the author would rather keep the book that she has.
+pub fn replace_with(book: Book) -> Bool {
+  has_work = desk.book != sample.book() and desk.book != Book.blank()
+  if has_work and not await is_sure() { return false }
+  desk.change(it => it = copy book)
+  true
+}
+
+fn is_sure() -> Bool {
+  await dialog.confirm(
+    "Replace “{desk.book.name()}”?",
+    detail: "This page holds one book at a time. Download a backup first if you want to come back to this one.",
+    accept: "Replace it",
+    is_destructive: true,
+  )
+}
+
+pub action open(file: File) {
+  skip if running
+
+  text = (await Files.read_text(file)) else ""
+  book = json.try_decode<Book>(text) else {
+    toasts.show("That file isn’t a backup from this page, so nothing has changed.", kind: :error)
+    return
+  }
+
+  if await replace_with(book) { toasts.show("Opened “{book.name()}”.", kind: :success) }
+}
