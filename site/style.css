@@ -4,14 +4,16 @@
 
 :root {
   --font-heading: "Iowan Old Style", "Palatino Linotype", Palatino, Georgia, "Liberation Serif", serif;
-  --paper: light-dark(#faf5ef, #1b1718);
-  --shelf: light-dark(#f1e8de, #241f20);
+  --paper: light-dark(#faf5ef, #131011);
+  --shelf: light-dark(#f1e8de, #1d191a);
+  --card: light-dark(#fff, #292425);
+  --border: light-dark(#e6dfd8, #3d3637);
   --first: light-dark(#c8426b, #f283a6);
   --second: light-dark(#1c7c8c, #5cc3d2);
   --other: light-dark(#9b8f84, #8d8380);
 }
 
-body { background: var(--paper); }
+html, body { background: var(--paper); }
 
 /* Each lead has one color wherever they appear, and other viewpoints are gray. */
 .tone-first { --tone: var(--first); }
@@ -36,6 +38,13 @@ body { background: var(--paper); }
 
 .overview { display: grid; grid-template-columns: minmax(0, 1fr); gap: 0.5rem; padding: 0 1rem 0.6rem; }
 .app { display: grid; grid-template-columns: minmax(0, 1fr); }
+
+/* On a phone the board comes straight after the chart, and the other panels below it. */
+@media (width < 36rem) {
+  .overview { display: contents; }
+  .overview > * { margin: 0 1rem 0.6rem; }
+  .overview > :not(:first-child) { order: 1; }
+}
 
 @media (min-width: 36rem) {
   .overview { grid-template-columns: 1fr 1fr; }

@@ -1,5 +1,5 @@
 import test_tabs { css }
-import ./page_helpers { move, open_book, places }
+import ./page_helpers { carry, move, open_book, places }
 import ./rules/book { Book }
 
 with test_tabs
@@ -54,4 +54,13 @@ test "a slice of the chart names its scene, and the trust at its end" {
 test "a book with no scenes says what to do" {
   tab = open_book(Book.blank())
   expect tab.has_text(css(".chart"), "Add scenes") and tab.count(css(".arc")) == 0
+}
+
+test "the chart picks out the card that's pointed at, and follows one that's carried" {
+  tab = open_book()
+  expect tab.count(css(".current")) == 0
+  tab.hover(css("[data-scene='3']"))
+  expect places(tab, ".current") == ["30 30"]
+  carry(tab, "Ball", ["down"])
+  expect places(tab, ".current") == ["20 10"]
 }

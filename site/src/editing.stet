@@ -1,10 +1,14 @@
-// Which scene is open in the editor.
+// Which scene is open in the editor or under the pointer, and what the editor's buttons do.
 import ./desk
 import ./lifting
 import ./rules/board { Place }
 import ./rules/scene { Lead, Scene, SceneId }
 
 var open_id: SceneId? = none
+var pointed_id: SceneId? = none
+
+// The scene to pick out on the chart.
+pub live current_id: SceneId? = if lifting.lifted is some(lifted) { lifted.scene.id } else if @open_id is some(id) { id } else { @pointed_id }
 
 pub live scene: Scene? = if @open_id is some(id) { desk.book.board.scene(id) } else { none }
 
@@ -19,6 +23,8 @@ task close_when_gone {
 pub fn open(id: SceneId) {
   if lifting.lifted is none { @open_id = id }
 }
+
+pub fn point_at(id: SceneId?) { @pointed_id = id }
 
 pub fn close() {
   @open_id = none

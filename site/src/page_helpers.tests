@@ -107,8 +107,8 @@ pub fn places(tab: BrowserTab, selector: Str) -> List<Text> {
   var found = List<Text>()
   for nth in 1..=tab.count(css(selector)) {
     style = tab.attribute(css(":nth-child({nth} of {selector})"), "style") else ""
-    numbers = style.split(';').list().filter_map(rule => rule.cut(':').1?.trim().strip_suffix("%"))
-    found.push(numbers.map(number => copy number).join(" "))
+    numbers = ["left", "top", "width"].filter_map(name => style.cut_text("{name}: ").1)
+    found.push(numbers.map(rest => copy rest.cut('%').0).join(" "))
   }
 
   found

@@ -45,7 +45,8 @@ p { margin: 0; }
 
 .part.absent { border: 1px dashed var(--input); background: none; }
 .part.absent .who { color: var(--muted-foreground); text-decoration: line-through; }
-.spacer { flex: 1; margin-left: -0.25rem; }
+.marks { display: flex; gap: 0.2rem; margin-inline-start: auto; }
+.marks:empty { display: none; }
 .mark { display: flex; color: var(--muted-foreground); font-size: 0.65rem; }
 
 .flag {

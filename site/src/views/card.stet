@@ -19,13 +19,11 @@ pub view Card(scene: Scene) {
     "Other view"
   }
 
-  live setups =
-    scene.setups.filter_map(id => desk.book.board.scene(id)).map(it => "“{it.name()}”").join(", ")
 
   <article
     class="scene tone-{scene.viewpoint?.name else "other"}"
     data-scene={scene.id}
-    on.click={editing.open(scene.id)}
+    on.click={editing.open(scene.id)} on.pointerenter={editing.point_at(scene.id)} on.pointerleave={editing.point_at(none)}
   >
     <h3>
       if lifting.survey.number_of(scene.id) is some(number) {
@@ -36,22 +34,32 @@ pub view Card(scene: Scene) {
     <p class="facts">"{words_text(scene.words)} · " <span class="teller">{@teller}</span></p>
     <p class="parts">
       for lead in Lead.all { <PartChip scene={scene} lead={lead}/> }
-      <span class="spacer"></span>
-      if not @setups.is_empty() {
-        <span class="mark" role="img" aria-label="Pays off {@setups}" data-tip="Pays off {@setups}">
-          <Icon name={icons.link}/>
-        </span>
-      }
-      if not scene.notes.is_blank() {
-        <span class="mark" role="img" aria-label="Has notes" data-tip={scene.notes}>
-          <Icon name={icons.sticky_note}/>
-        </span>
-      }
+      <Marks scene={scene}/>
     </p>
     if not scene.others.is_empty() { <p class="cast">"With {scene.others.join(", ")}"</p> }
     <Flags scene={scene}/>
     <LullMarks scene={scene}/>
   </article>
+}
+
+// Small signs that a scene has setups or notes, which show when they're pointed at.
+view Marks(scene: Scene) {
+  live setups =
+    scene.setups.filter_map(id => desk.book.board.scene(id)).map(it => "“{it.name()}”").join(", ")
+
+  <span class="marks">
+    if not @setups.is_empty() {
+      <span class="mark" role="img" aria-label="Pays off {@setups}" data-tip="Pays off {@setups}"><Icon name={icons.link}/></span>
+    }
+    if not scene.notes.is_blank() {
+      <span class="mark" role="img" aria-label="Has notes" data-tip={excerpt(scene.notes)}><Icon name={icons.sticky_note}/></span>
+    }
+  </span>
+}
+
+fn excerpt(notes: Str) -> Text {
+  start = notes.first_bytes(240)
+  if start == notes { notes } else { "{start}…" }
 }
 
 // Whether a lead is in the scene, and how their trust shifts.

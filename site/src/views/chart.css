@@ -1,4 +1,9 @@
-.chart { display: flex; flex-direction: column; gap: 0.3rem; min-height: 15.5rem; }
+.chart { display: flex; flex-direction: column; gap: 0.3rem; }
+
+@media (width < 60rem) {
+  .chart { min-height: 19rem; }
+}
+
 header { display: flex; flex-wrap: wrap; align-items: baseline; justify-content: space-between; gap: 0 1rem; }
 .nothing { margin: auto; color: var(--muted-foreground); font: italic 1.05rem var(--font-heading); text-align: center; }
 
@@ -15,7 +20,7 @@ header { display: flex; flex-wrap: wrap; align-items: baseline; justify-content:
   position: relative;
   display: grid;
   flex: 1;
-  grid-template-rows: 1.15rem minmax(8rem, 1fr) 0.7rem 0.7rem 1rem;
+  grid-template-rows: 1.15rem minmax(6.5rem, 1fr) 0.7rem 0.7rem 1rem;
   gap: 3px;
   margin: 0 0.6rem 0 2.7rem;
   color: var(--muted-foreground);
@@ -29,6 +34,12 @@ header { display: flex; flex-wrap: wrap; align-items: baseline; justify-content:
 .stages div { padding-left: 0.3rem; border-left: 1px solid var(--input); font: italic 0.82rem/1.15rem var(--font-heading); }
 
 .band { padding: 0.15rem 0.3rem; background: var(--lull-fill); color: var(--lull); font-weight: 600; }
+.band { container-type: inline-size; }
+
+@container (width < 2.2rem) {
+  .band span { display: none; }
+}
+
 .band.lull-still { padding-top: 1.05rem; }
 
 .level { width: 100%; border-top: 1px solid var(--border); }
@@ -41,6 +52,7 @@ svg { width: 100%; height: 100%; overflow: visible; }
 .arc { fill: none; stroke: var(--tone); stroke-width: 2.5; stroke-linecap: round; vector-effect: non-scaling-stroke; }
 .tone-second .arc { stroke-dasharray: 6 4; }
 .dot { width: 6px; height: 6px; margin: -3px; border-radius: 50%; background: var(--tone); }
+.crowded .dot { display: none; }
 
 .lane-name { max-width: 2.9rem; overflow-x: clip; color: var(--tone-ink); text-overflow: ellipsis; white-space: nowrap; }
 .lane div { border-right: 1px solid var(--card); border-radius: 2px; background: var(--tone); }
@@ -50,4 +62,4 @@ svg { width: 100%; height: 100%; overflow: visible; }
 
 .frame > .slices { position: absolute; inset: 1.3rem 0 1.1rem; }
 .slice { cursor: pointer; }
-.slice:hover { background: color-mix(in oklab, var(--foreground) 7%, transparent); }
+.slice:is(:hover, .current) { border-radius: 3px; background: color-mix(in oklab, var(--foreground) 9%, transparent); }

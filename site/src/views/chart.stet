@@ -8,6 +8,9 @@ import ../rules/scene { Lead, Scene }
 import ../rules/stage { position }
 import ../rules/wording { signed }
 
+// With more scenes than this, their dots would run together and hide the arcs.
+const most_dots = 60
+
 live book = lifting.book
 live survey = lifting.survey
 live scale = Scale.around(@survey.first_arc + @survey.second_arc)
@@ -74,20 +77,20 @@ view StageNames() {
 }
 
 view Arcs() {
-  <div class="plot">
+  <div class="plot" class.crowded={@survey.order.size > most_dots}>
+    for trust in @scale.trust_ticks() {
+      <div class="level" class.zero={trust == 0} style.top="{@scale.y(trust)}%">
+        <span>{signed(trust)}</span>
+      </div>
+    }
     for stretch in @survey.stretches() key (stretch.lull, stretch.from) {
       <Span
         class="band lull-{stretch.lull.name}"
         after={@survey.words_before(stretch.from)}
         words={stretch.words}
       >
-        {stretch.lull.label()}
+        <span>{stretch.lull.label()}</span>
       </Span>
-    }
-    for trust in @scale.trust_ticks() {
-      <div class="level" class.zero={trust == 0} style.top="{@scale.y(trust)}%">
-        <span>{signed(trust)}</span>
-      </div>
     }
     <svg
       viewBox="0 0 100 100"
@@ -136,7 +139,7 @@ view Slices() {
   <div class="slices">
     for at, scene in @survey.order {
       <Span
-        class="slice"
+        class="slice" class.current={editing.current_id == scene.id}
         role="presentation"
         after={@survey.words_before(at)}
         words={scene.words}

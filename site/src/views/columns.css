@@ -1,4 +1,5 @@
 .board {
+  position: relative;
   display: grid;
   grid-auto-flow: column;
   grid-auto-columns: minmax(12rem, 1fr);

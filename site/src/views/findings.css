@@ -16,7 +16,7 @@ li::before {
   background: var(--lull-fill);
 }
 
-button { display: grid; gap: 0.1rem; width: 100%; padding: 0.2rem 0.2rem 0.2rem 1.05rem; font-size: 0.78rem; line-height: 1.3; text-align: start; overflow-wrap: anywhere; }
+button { display: grid; justify-content: start; gap: 0.1rem; width: 100%; padding: 0.2rem 0.2rem 0.2rem 1.05rem; font-size: 0.78rem; line-height: 1.3; text-align: start; overflow-wrap: anywhere; }
 button:hover { background: var(--muted); }
 strong { color: var(--lull); }
 button span { color: var(--muted-foreground); }

@@ -1,0 +1,37 @@
+import test_tabs { css }
+import ./page_helpers { move, open_book }
+import ./rules/book { Book }
+import ./rules/scene { Lead, Part, Scene }
+
+with test_tabs
+
+// Four stages of forty scenes, each of which pays off the one before.
+fn long_book() -> Book {
+  var book = Book.blank()
+  for id in 1..=160 {
+    first = Part { shift: id % 3 - 1 }
+    scene = Scene {
+      id,
+      title: "Scene {id}",
+      words: 1000,
+      viewpoint: Lead.all[id % 2],
+      first,
+      notes: "A note. ".repeat(40),
+    }
+
+    book.board.add(Scene { ..scene, setups: if id > 1 { [id - 1] } else { [] } }, (id - 1) / 40)
+  }
+
+  book
+}
+
+test "a book of 160 scenes can be rearranged and edited" {
+  set_time_limit(3m)
+  tab = open_book(long_book())
+  expect tab.texts(css(".summary")) == ["Lead A and Lead B · 160 scenes · 160,000 words"]
+  move(tab, "Scene 160", ["up", "up", "up", "down", "down"])
+  expect tab.texts(css(".flag")) == ["Before its setup, “Scene 159”"]
+  tab.click(css("[data-scene='160']"))
+  tab.type("Title", "The very last scene")
+  expect tab.texts(css("[data-scene='160'] h3")) == ["159 The very last scene"]
+}
