@@ -1,5 +1,7 @@
+import json
 import test_tabs { css, open_tab }
-import ./page_helpers { card, carry, move, open_book, titles }
+import ./page_helpers { card, carry, move, open_book, small_book, titles }
+import ./rules/book { Book }
 
 with test_tabs
 
@@ -69,4 +71,17 @@ test "two tabs keep each other's moves, and neither can undo the other's" {
   move(other, "Voyage", ["down"])
   expect tab.texts(css(".scene .title")) == ["Letter", "Ball", "Kiss", "Voyage", "Vows", "Dream"]
   expect tab.is_disabled("Undo") and other.is_enabled("Undo")
+}
+
+test "Undo doesn't erase work from a tab that this one hasn't heard from" {
+  tab = open_book()
+  move(tab, "Ball", ["down"])
+  tab.store(
+    :unsent,
+    "book",
+    json.encode(Book { ..small_book(), title: "Renamed" }),
+    is_heard: false,
+  )
+  tab.click("Undo")
+  expect tab.texts(css("h1")) == ["Renamed"] and tab.is_disabled("Undo")
 }

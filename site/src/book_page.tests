@@ -83,3 +83,14 @@ test "the author is told if a change can't be saved" {
   tab.click("Add a scene to Meeting")
   expect tab.has_text(css("body"), "couldn't be saved")
 }
+
+test "changes that can't be saved still add up, and can be undone" {
+  tab = open_book()
+  tab.set_storage_full(true)
+  tab.click("Add a scene to Meeting")
+  tab.type("Title", "Picnic")
+  tab.click("Done")
+  expect titles(tab, "Meeting") == ["Ball", "Letter", "Picnic"]
+  tab.click("Undo")
+  expect titles(tab, "Meeting") == ["Ball", "Letter", "Untitled scene"]
+}

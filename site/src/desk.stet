@@ -31,6 +31,7 @@ pub live can_redo = @history.can_redo()
 
 // Makes a change as one step of Undo. A run of changes from the same `field` is one step too.
 pub fn change(make_change: pure fn(edit Book), field: Text? = none) {
+  catch_up()
   before = @saved.change(it => {
     was = copy it
     make_change(edit it)
@@ -50,15 +51,24 @@ pub fn change_scene(id: SceneId, make_change: pure fn(edit Scene), field: Text? 
 pub fn end_typing() { @last_field = none }
 
 pub fn step_back() {
+  catch_up()
   var earlier = copy @book
   if @history.undo(edit earlier) { @saved.set(earlier) }
   end_step()
 }
 
 pub fn step_forward() {
+  catch_up()
   var later = copy @book
   if @history.redo(edit later) { @saved.set(later) }
   end_step()
+}
+
+// A tab that was asleep may not have heard what another has saved.
+pub fn catch_up() {
+  known = copy @book
+  @saved.read_again()
+  if known != @book { forget_history() }
 }
 
 fn forget_history() {

@@ -8,7 +8,13 @@ var open_id: SceneId? = none
 var pointed_id: SceneId? = none
 
 // The scene to pick out on the chart.
-pub live current_id: SceneId? = if lifting.lifted is some(lifted) { lifted.scene.id } else if @open_id is some(id) { id } else { @pointed_id }
+pub live current_id: SceneId? = if lifting.lifted is some(lifted) {
+  lifted.scene.id
+} else if @open_id is some(id) {
+  id
+} else {
+  @pointed_id
+}
 
 pub live scene: Scene? = if @open_id is some(id) { desk.book.board.scene(id) } else { none }
 
@@ -32,6 +38,7 @@ pub fn close() {
 }
 
 pub fn add_scene(stage: Size?) {
+  desk.catch_up()
   id = desk.book.board.unused_id()
   desk.change(it => it.board.add(Scene { id, viewpoint: Lead.first }, stage))
   open(id)

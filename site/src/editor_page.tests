@@ -1,5 +1,7 @@
+import json
 import test_tabs { css, open_tab, role }
-import ./page_helpers { card, move, open_book, open_scene, titles }
+import ./page_helpers { card, move, open_book, open_scene, small_book, titles }
+import ./rules/scene { Scene }
 
 with test_tabs
 
@@ -122,4 +124,35 @@ test "a click on the chart opens the scene under it" {
   tab = open_book()
   tab.click(css(".slice:nth-child(4)"))
   expect tab.value("Title") == "Kiss"
+}
+
+test "a double click on a card leaves its editor open" {
+  tab = open_book()
+  tab.point_at(css("[data-scene='1']"), 80.0, 12.0)
+  tab.double_click(css("[data-scene='1']"))
+  expect tab.value("Title") == "Ball"
+}
+
+test "a new scene is its own, even if a tab that this one hasn't heard from has just added one" {
+  tab = open_book()
+  var theirs = small_book()
+  theirs.board.add(Scene { id: 7, title: "Theirs" }, 0)
+  tab.store(:unsent, "book", json.encode(theirs), is_heard: false)
+  tab.click("Add a scene to Meeting")
+  tab.type("Title", "Ours")
+  expect titles(tab, "Meeting") == ["Ball", "Letter", "Theirs", "Ours"]
+}
+
+test "a backup that was edited by hand, with repeats and a huge id, can still be worked on" {
+  var book = small_book()
+  book.board.add(
+    Scene { id: Int.max_value(), title: "Odd", others: ["Vi", "Vi"], setups: [2, 2, 99] },
+    2,
+  )
+  tab = open_book(book)
+  open_scene(tab, Int.max_value())
+  expect tab.texts(css(".chip")).size == 2
+  tab.click("Done")
+  tab.click("Add a scene to Reunion")
+  expect titles(tab, "Reunion") == ["Vows", "Odd", "Untitled scene"]
 }

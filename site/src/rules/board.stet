@@ -152,7 +152,13 @@ pub fn Board.add(edit self, scene: Scene, stage: Size?) {
   }
 }
 
-pub fn Board.unused_id(self) -> SceneId { (@all_scenes().map(scene => scene.id).max() else 0) + 1 }
+pub fn Board.unused_id(self) -> SceneId {
+  claim every scene in @contents() { scene.id != result }
+
+  var id = @all_scenes().size + 1
+  while @find(id) is not none { id += 1 }
+  id
+}
 
 // Puts a new draft of a scene in the place of the one that has its id.
 pub fn Board.rewrite(edit self, scene: Scene) {

@@ -33,9 +33,9 @@ test "a board can't have a scene twice" {
 }
 
 test "a new scene goes at the foot of its column, with an id that no other has" {
-  var board = board_of([[1], [2]], aside: [7])
+  var board = board_of([[1], [2]], aside: [4])
   board.add(Scene { id: board.unused_id() }, 0)
-  expect ids(board.all_scenes()) == [1, 8, 2, 7]
+  expect ids(board.all_scenes()) == [1, 5, 2, 4]
 }
 
 test "a rewritten scene stays where it was" {

@@ -15,13 +15,26 @@ pub view BookSheet(on.close) {
     <form on.submit={on.close()}>
       <label>
         "Title"
-        <input id="book-title" value={desk.book.title} on.input={desk.change(it => it.title = copy value, field: "book title")}/>
+        <input
+          id="book-title"
+          value={desk.book.title}
+          on.input={desk.change(it => it.title = copy value, field: "book title")}
+        />
       </label>
-      <div class="pair">for lead in Lead.all { <LeadFields lead={lead}/> }</div>
+      <div class="pair">
+        for lead in Lead.all { <LeadFields lead={lead}/> }
+      </div>
       <div class="limit">
         <p>"Point out any lull that lasts " <b>{words_text(desk.book.long_stretch)}</b></p>
-        <input type="range" aria-label="Length of a long stretch" min="500" max="30000" step="500" value={desk.book.long_stretch}
-          on.input={desk.change(it => it.long_stretch = value, field: "long stretch")}/>
+        <input
+          type="range"
+          aria-label="Length of a long stretch"
+          min="500"
+          max="30000"
+          step="500"
+          value={desk.book.long_stretch}
+          on.input={desk.change(it => it.long_stretch = value, field: "long stretch")}
+        />
       </div>
       <Backups/>
       <footer><button class="primary">"Done"</button></footer>
@@ -35,27 +48,53 @@ view LeadFields(lead: Lead) {
   <div class="lead-fields tone-{lead.name}">
     <label>
       if lead == :first { "Lead A" } else { "Lead B" }
-      <input placeholder="Name" value={@person.name} on.input={desk.change(it => it.person(lead).name = copy value, field: "{lead.name} name")}/>
+      <input
+        placeholder="Name"
+        value={@person.name}
+        on.input={desk.change(it => it.person(lead).name = copy value, field: "{lead.name} name")}
+      />
     </label>
     <p><span>"Trust on page one"</span><b>{signed(@person.opening_trust)}</b></p>
-    <input type="range" aria-label="{desk.book.name_of(lead)}’s opening trust" min="-10" max="10" value={@person.opening_trust}
-      on.input={desk.change(it => it.person(lead).opening_trust = value, field: "{lead.name} trust")}/>
+    <input
+      type="range"
+      aria-label="{desk.book.name_of(lead)}’s opening trust"
+      min="-10"
+      max="10"
+      value={@person.opening_trust}
+      on.input={desk.change(
+        it => it.person(lead).opening_trust = value,
+        field: "{lead.name} trust",
+      )}
+    />
   </div>
 }
 
 view Backups() {
   <section class="backups">
     <h3>"Keeping it safe"</h3>
-    <p>"Your book is saved as you work, in this browser only. A backup has everything, including the scenes that are set aside."</p>
+    <p>
+      "Your book is saved as you work, in this browser only. A backup has everything, including the scenes that are set aside."
+    </p>
     <div class="pair">
-      <button type="button" on.click={backups.download()}><Icon name={icons.download}/>"Download a backup"</button>
-      <uploads.FileButton accept=".json,application/json" multiple={false} on.files={for file in value { backups.open(file) }}>
+      <button type="button" on.click={backups.download()}>
+        <Icon name={icons.download}/>"Download a backup"
+      </button>
+      <uploads.FileButton
+        accept=".json,application/json"
+        multiple={false}
+        on.files={for file in value { backups.open(file) }}
+      >
         <Icon name={icons.folder_open}/>"Open a backup"
       </uploads.FileButton>
-      <button type="button" on.click={if await backups.replace_with(Book.blank()) { Window.focus("book-title") }}>
+      <button
+        type="button"
+        on.click={if await backups.replace_with(Book.blank()) { Window.focus("book-title") }}
+      >
         <Icon name={icons.feather}/>"Start a new book"
       </button>
-      <button type="button" on.click={_ = await backups.replace_with(sample.book())}><Icon name={icons.ship}/>"Open the sample"</button>
+      <button type="button" on.click={_ = await backups.replace_with(sample.book())}>
+        <Icon name={icons.ship}/>"Open the sample"
+      </button>
     </div>
   </section>
 }

@@ -19,11 +19,12 @@ pub view Card(scene: Scene) {
     "Other view"
   }
 
-
   <article
     class="scene tone-{scene.viewpoint?.name else "other"}"
     data-scene={scene.id}
-    on.click={editing.open(scene.id)} on.pointerenter={editing.point_at(scene.id)} on.pointerleave={editing.point_at(none)}
+    on.click={editing.open(scene.id)}
+    on.pointerenter={editing.point_at(scene.id)}
+    on.pointerleave={editing.point_at(none)}
   >
     <h3>
       if lifting.survey.number_of(scene.id) is some(number) {
@@ -49,10 +50,14 @@ view Marks(scene: Scene) {
 
   <span class="marks">
     if not @setups.is_empty() {
-      <span class="mark" role="img" aria-label="Pays off {@setups}" data-tip="Pays off {@setups}"><Icon name={icons.link}/></span>
+      <span class="mark" role="img" aria-label="Pays off {@setups}" data-tip="Pays off {@setups}">
+        <Icon name={icons.link}/>
+      </span>
     }
     if not scene.notes.is_blank() {
-      <span class="mark" role="img" aria-label="Has notes" data-tip={excerpt(scene.notes)}><Icon name={icons.sticky_note}/></span>
+      <span class="mark" role="img" aria-label="Has notes" data-tip={excerpt(scene.notes)}>
+        <Icon name={icons.sticky_note}/>
+      </span>
     }
   </span>
 }

@@ -139,7 +139,8 @@ view Slices() {
   <div class="slices">
     for at, scene in @survey.order {
       <Span
-        class="slice" class.current={editing.current_id == scene.id}
+        class="slice"
+        class.current={editing.current_id == scene.id}
         role="presentation"
         after={@survey.words_before(at)}
         words={scene.words}

@@ -4,12 +4,16 @@ import ../desk
 pub view Notices(on.start) {
   if desk.is_unreadable {
     <p class="notice trouble" role="alert">
-      <span>"The book that’s saved in this browser can’t be read, so this is the sample. Download what was saved before you change anything."</span>
+      <span>
+        "The book that’s saved in this browser can’t be read, so this is the sample. Download what was saved before you change anything."
+      </span>
       <button class="small" on.click={desk.download_saved_text()}>"Download what was saved"</button>
     </p>
   } else if desk.is_first_visit {
     <p class="notice">
-      <span>"This sample sags in the middle. Try dragging “Rescuing the seal pup” from Set aside to just below scene 7, or click any card to edit it."</span>
+      <span>
+        "This sample sags in the middle. Try dragging “Rescuing the seal pup” from Set aside to just below scene 7, or click any card to edit it."
+      </span>
       <button class="small" on.click={on.start()}>"Start your own book"</button>
     </p>
   }

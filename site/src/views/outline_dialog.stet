@@ -24,10 +24,14 @@ fn download_outline() {
 pub view OutlineDialog(on.close) {
   <dialog.Dialog class="outline" aria-label="Outline" on.close={on.close()}>
     <div class="buttons">
-      <button class="primary" on.click={download_outline()}><Icon name={icons.download}/>"Download"</button>
+      <button class="primary" on.click={download_outline()}>
+        <Icon name={icons.download}/>"Download"
+      </button>
       <button on.click={copy_outline()}><Icon name={icons.clipboard_copy}/>"Copy"</button>
       <button on.click={Window.print()}><Icon name={icons.printer}/>"Print"</button>
-      <button class="ghost icon end" aria-label="Close" on.click={on.close()}><Icon name={icons.x}/></button>
+      <button class="ghost icon end" aria-label="Close" on.click={on.close()}>
+        <Icon name={icons.x}/>
+      </button>
     </div>
     <article tabindex="0" aria-label="The outline’s text">
       <h2>{desk.book.name()}</h2>
@@ -43,7 +47,9 @@ pub view OutlineDialog(on.close) {
 view OutlineEntry(entry: Entry) {
   <div class="entry">
     <h4>"{entry.number}. {entry.scene.name()}"</h4>
-    <ul>for at, line in outline.details(desk.book, entry) key at { <li>{line}</li> }</ul>
+    <ul>
+      for at, line in outline.details(desk.book, entry) key at { <li>{line}</li> }
+    </ul>
     if not entry.scene.notes.is_blank() { <blockquote>{entry.scene.notes.trim()}</blockquote> }
   </div>
 }

@@ -21,7 +21,7 @@ pub view CastField(scene: Scene) {
       id="cast"
       placeholder="Add a name"
       allows_custom={true}
-      chosen={scene.others.map(name => person_option(name))}
+      chosen={Set.of(scene.others).keys().map(name => person_option(name))}
       options={matching(@names.map(name => person_option(name)), @search)}
       on.search={@search = value}
       on.change={save(value)}
@@ -45,7 +45,7 @@ pub view SetupsField(scene: Scene) {
       id="setups"
       placeholder="Choose a setup"
       no_options="No other scene has that title."
-      chosen={scene.setups.filter_map(id => desk.book.board.scene(id)).map(it => scene_option(it))}
+      chosen={@others.filter(it => scene.pays_off(it)).map(it => scene_option(it))}
       options={matching(@others.map(it => scene_option(it)), @search)}
       on.search={@search = value}
       on.change={save(value)}
