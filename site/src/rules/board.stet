@@ -145,7 +145,11 @@ pub fn Board.move(edit self, id: SceneId, to: Place) {
 
 // Adds a scene at the foot of a column. Nothing happens if the board has its id already.
 pub fn Board.add(edit self, scene: Scene, stage: Size?) {
-  claim is_permutation(@contents(), old @contents() + [scene]) or identical(self, old self)
+  claim if old @find(scene.id) is none and old @has_column(stage) {
+    is_permutation(@contents(), old @contents() + [scene])
+  } else {
+    identical(self, old self)
+  }
 
   if @find(scene.id) is none and @has_column(stage) {
     @put(scene, Place { stage, row: @column(stage).size })

@@ -6,13 +6,16 @@ pub fn word_count(scenes: [Scene]) -> Int { scenes.sum(scene => Int(scene.words)
 // A lead's trust once this many words have been read.
 pub data Point { words: Int, trust: Int }
 
+spec fn shift_in(scene: Scene, lead: Lead) -> Int {
+  if lead == :first { scene.first.shift } else { scene.second.shift }
+}
+
 // The point before the first scene, and then one for the end of each.
 pub fn arc(order: [Scene], lead: Lead, opening_trust: Int) -> List<Point> {
   claim result.size == order.size + 1
   claim every read in 0..=order.size {
     result[read].words == order[..read].sum(scene => Int(scene.words))
-      and result[read].trust
-        == opening_trust + order[..read].sum(scene => Int(scene.part(lead).shift))
+      and result[read].trust == opening_trust + order[..read].sum(scene => shift_in(scene, lead))
   }
 
   var point = Point { words: 0, trust: opening_trust }
@@ -37,6 +40,13 @@ pub fn Lull.label(self) -> Text {
 }
 
 pub fn Lull.covers(self, scene: Scene) -> Bool {
+  spec has_first = scene.first.appears or scene.viewpoint == Lead.first
+  spec has_second = scene.second.appears or scene.viewpoint == Lead.second
+  claim if self == :apart { result == (not has_first or not has_second) }
+  claim if self == :still {
+    result == (scene.first.shift.abs() + scene.second.shift.abs() == 0)
+  }
+
   match self {
     :apart => not (scene.has(:first) and scene.has(:second))
     :still => scene.first.shift == 0 and scene.second.shift == 0

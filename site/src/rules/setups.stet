@@ -1,6 +1,5 @@
 // A payoff has to be read after each of its setups.
 import ./scene { Scene, SceneId }
-import ./stage { Stage, read_earlier, reading_order }
 
 // A payoff that the reader would reach without having read this setup.
 pub data Flag { payoff: SceneId, setup: SceneId }
@@ -37,36 +36,17 @@ spec fn is_early(order: [Scene], flag: Flag) -> Bool {
   }
 }
 
-// The same rule as the author sees it: a payoff is flagged if its setup is lower in its column, or
-// anywhere in a column to its right.
-pub proof fn flagged_on_the_board(
-  stages: [Stage],
-  column: Size,
-  row: Size,
-  setup_column: Size,
-  setup_row: Size,
-) {
-  require column < stages.size and row < stages[column].scenes.size
-  require setup_column < stages.size and setup_row < stages[setup_column].scenes.size
-  require column < setup_column or (column == setup_column and row < setup_row)
-
-  spec payoff = stages[column].scenes[row]
-  spec setup = stages[setup_column].scenes[setup_row]
-  claim if payoff.setups.has(setup.id)
-      and reading_order(stages) returns order
-      and early_payoffs(order) returns flags {
-    flags.has(Flag { payoff: payoff.id, setup: setup.id })
-  }
-
-  read_earlier(stages, column, row, setup_column, setup_row)
-}
-
 // Each payoff in the book whose setup has been set aside, and so is never read at all.
 pub fn stranded_payoffs(order: [Scene], aside: [Scene]) -> List<Flag> {
   claim every payoff in order {
     every setup in aside {
       if payoff.setups.has(setup.id) { result.has(Flag { payoff: payoff.id, setup: setup.id }) }
     }
+  }
+
+  claim every flag in result {
+    (any payoff in order { payoff.id == flag.payoff and payoff.setups.has(flag.setup) })
+      and any setup in aside { setup.id == flag.setup }
   }
 
   var flags = List<Flag>()

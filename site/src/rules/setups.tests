@@ -1,4 +1,5 @@
 import ./helpers { board_of, link }
+import ./stage { reading_order }
 
 test "a payoff is flagged above its setup, or in a column to its left" {
   var board = board_of([[1, 2, 3], [4, 5]])

@@ -4,7 +4,7 @@ import ./pacing { Point, Stretch, arc, stretches, word_count }
 import ./scene { Lead, Scene, SceneId }
 import ./setups { Flag, early_payoffs }
 import ./shares { Viewpoints, viewpoints }
-import ./stage { as_read, reading_order }
+import ./stage { as_read, read_earlier, reading_order }
 
 pub data Survey {
   order: List<Scene>,
@@ -32,6 +32,30 @@ pub fn Survey.of(book: Book) -> Survey {
     early_payoffs: early_payoffs(order),
     order,
   }
+}
+
+// The rule as the author sees it: a payoff is flagged if its setup is lower in its column, or
+// anywhere in a column to its right.
+pub proof fn early_payoffs_are_flagged(
+  book: Book,
+  column: Size,
+  row: Size,
+  setup_column: Size,
+  setup_row: Size,
+) {
+  spec stages = book.board.stages
+
+  require column < stages.size and row < stages[column].scenes.size
+  require setup_column < stages.size and setup_row < stages[setup_column].scenes.size
+  require column < setup_column or (column == setup_column and row < setup_row)
+
+  spec payoff = stages[column].scenes[row]
+  spec setup = stages[setup_column].scenes[setup_row]
+  claim if payoff.setups.has(setup.id) and Survey.of(book) returns survey {
+    survey.early_payoffs.has(Flag { payoff: payoff.id, setup: setup.id })
+  }
+
+  read_earlier(stages, column, row, setup_column, setup_row)
 }
 
 // Two books that differ only in what's set aside have the same figures.
