@@ -1,7 +1,7 @@
 // Where every scene is: in a stage's column, or set aside.
 import ./lemmas { all_but, row_added, scene_added, stage_set_aside, stages_swapped, with_scene }
 import ./scene { Scene, SceneId }
-import ./stage { Stage, as_read, reading_order, splits_at }
+import ./stage { Stage, as_read, reading_order }
 
 // A row of a stage's column, or of the scenes that are set aside if `stage` is none.
 pub data Place { stage: Size?, row: Size }
@@ -193,9 +193,7 @@ pub fn Board.add_stage(edit self, at: Size) {
   claim identical(as_read(@stages), as_read(old @stages))
 
   if at > @stages.size { return }
-  proof flat_map_join(@stages[..at], @stages[at..], stage => stage.scenes)
   @stages.insert(at, Stage { name: "" })
-  proof splits_at(@stages, at)
 }
 
 pub fn Board.rename_stage(edit self, at: Size, name: Str) {
@@ -203,7 +201,6 @@ pub fn Board.rename_stage(edit self, at: Size, name: Str) {
 
   if at >= @stages.size { return }
   @stages[at].name = name
-  proof flat_map_same(@stages, stage => stage.scenes, old @stages, stage => stage.scenes)
 }
 
 // Swaps a stage with the one to its right. Their scenes go with them.

@@ -29,10 +29,12 @@ pub proof fn row_added(
   claim index <= as_read(fewer).size
   claim identical(as_read(more) + aside, with_scene(as_read(fewer) + aside, index, scene))
 
+  // The two boards differ only in the column that's split out.
   splits_at(fewer, at)
   splits_at(more, at)
 }
 
+// Putting a scene in a list changes nothing else, and repeats an id only if the list had it.
 pub proof fn scene_added(scenes: [Scene], at: Int, scene: Scene) {
   require 0 <= at <= scenes.size
 
@@ -41,11 +43,9 @@ pub proof fn scene_added(scenes: [Scene], at: Int, scene: Scene) {
   claim identical(all_but(more, scene.id), all_but(scenes, scene.id))
   claim more.all_distinct(it => it.id)
     == (scenes.all_distinct(it => it.id) and every other in scenes { other.id != scene.id })
-
-  permutation_distinct(more, scenes + [scene], it => it.id)
-  filter_join(scenes[..at], scenes[at..], it => it.id != scene.id)
 }
 
+// Swapping two stages only reorders the scenes.
 pub proof fn stages_swapped(stages: [Stage], aside: [Scene], left: Size) {
   require left + 1 < stages.size
 
@@ -59,7 +59,6 @@ pub proof fn stages_swapped(stages: [Stage], aside: [Scene], left: Size) {
   pair_splits_at(swapped, left)
   prove identical(swapped[..left], stages[..left])
     and identical(swapped[left + 2..], stages[left + 2..])
-  permutation_distinct(after, before, it => it.id)
 }
 
 proof fn pair_splits_at(stages: [Stage], left: Size) {
@@ -67,10 +66,9 @@ proof fn pair_splits_at(stages: [Stage], left: Size) {
 
   spec pair = stages[left].scenes + stages[left + 1].scenes
   claim identical(as_read(stages), as_read(stages[..left]) + pair + as_read(stages[left + 2..]))
-
-  splits_at(stages, left + 1)
 }
 
+// So does setting a whole stage's scenes aside.
 pub proof fn stage_set_aside(stages: [Stage], aside: [Scene], at: Size) {
   require at < stages.size
 
@@ -80,6 +78,5 @@ pub proof fn stage_set_aside(stages: [Stage], aside: [Scene], at: Size) {
   claim after.all_distinct(it => it.id) == before.all_distinct(it => it.id)
 
   splits_at(stages, at)
-  flat_map_join(stages[..at], stages[at + 1..], stage => stage.scenes)
   permutation_distinct(after, before, it => it.id)
 }

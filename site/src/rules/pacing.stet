@@ -94,6 +94,8 @@ pub fn stretches(order: [Scene], lull: Lull, least_words: Int) -> List<Stretch> 
   for at, scene in order {
     invariant 0 <= start <= at and every inside in start..at { lull.covers(order[inside]) }
     invariant start == 0 or not lull.covers(order[start - 1])
+
+    // What has been found is real, and no run that has ended by here was missed.
     invariant are_real(found, order, lull, least_words)
     invariant every from in 0..order.size {
       every to in 0..=at {

@@ -24,7 +24,6 @@ pub fn position(stages: [Stage], stage: Size, row: Size) -> Int {
     as_read(stages).get(result) == stages[stage].scenes[row]
   }
 
-  proof splits_at(stages, stage)
   stages[..stage].sum(earlier => earlier.scenes.size) + row
 }
 
@@ -54,8 +53,4 @@ pub proof fn read_earlier(
   claim early < late < as_read(stages).size
   claim identical(as_read(stages)[early], stages[column].scenes[row])
   claim identical(as_read(stages)[late], stages[later_column].scenes[later_row])
-
-  splits_at(stages, column)
-  splits_at(stages, later_column)
-  if column < later_column { splits_at(stages[..later_column], column) }
 }
