@@ -12,6 +12,18 @@ test "long stretches are listed, and their cards are marked" {
   ]
   expect tab.texts(css(".scene:has(.lull-apart):has(.lull-still) .title")) == ["Letter", "Voyage"]
   expect tab.count(css(".scene .lull")) == 4
+  expect tab.texts(css(".findings .badge")) == ["2"] and tab.count(css(".all-clear")) == 0
+}
+
+test "one long scene is a stretch, and the two kinds of lull are told apart" {
+  var book = Book { ..small_book(), long_stretch: 3000 }
+  book.board.change_scene(2, letter => letter.first.shift = 1)
+  tab = open_book(book)
+  expect tab.texts(css(".findings li")) == [
+    "Apart for 5,000 words Scenes 2 to 3, from “Letter”.",
+    "Nothing shifts for 3,000 words Scene 3, “Voyage”.",
+  ]
+  expect places(tab, ".band") == ["10 50", "30 30"]
 }
 
 test "a stretch that's one word short of the limit isn't reported" {

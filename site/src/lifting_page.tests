@@ -73,3 +73,20 @@ test "a touch that's interrupted puts the card back" {
   expect tab.texts(css("[data-scene='1'] h3")) == ["1 Ball"]
   expect titles(tab, "Meeting") == ["Ball", "Letter"] and tab.count(css(".gap")) == 0
 }
+
+test "the advice names whichever limits the scene has" {
+  tab = open_book()
+  for (title, advice) in [
+    ("Ball", "“Ball” can go anywhere."),
+    ("Letter", "“Letter” can go anywhere before “Kiss”."),
+    ("Vows", "“Vows” can go anywhere after “Kiss”."),
+  ] {
+    carry(tab, title, [])
+    expect tab.texts(css(".advice")) == [advice]
+    tab.press("escape")
+  }
+
+  move(tab, "Kiss", ["right", "right"])
+  carry(tab, "Vows", [])
+  expect tab.texts(css(".advice")) == ["“Vows” can go anywhere. One of its setups is set aside."]
+}

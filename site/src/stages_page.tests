@@ -49,3 +49,12 @@ test "a board that has lost all its stages can be given another" {
   tab.click(role(:button, "Add a stage"))
   expect tab.is_focused("Name of stage 1")
 }
+
+test "each visit to a name is its own step of Undo" {
+  tab = open_book()
+  tab.type("Name of stage 1", "Sparks")
+  tab.focus("Name of stage 2")
+  tab.type("Name of stage 1", "First sight")
+  tab.click("Undo")
+  expect tab.value("Name of stage 1") == "Sparks"
+}
