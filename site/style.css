@@ -33,10 +33,23 @@ html, body { background: var(--paper); }
   --lull-fill: repeating-linear-gradient(135deg, rgb(125 112 190 / 30%) 0 1.5px, transparent 1.5px 6px);
 }
 
-.panel { min-width: 0; padding: 0.6rem 0.8rem; border: 1px solid var(--border); border-radius: 0.6rem; background: var(--card); }
+.panel {
+  min-width: 0;
+  padding: 0.6rem 0.8rem;
+  border: 1px solid var(--border);
+  border-radius: 0.6rem;
+  background: var(--card);
+}
+
 .panel h2 { margin: 0; font: 600 1.05rem/1.4 var(--font-heading); }
 
-.overview { display: grid; grid-template-columns: minmax(0, 1fr); gap: 0.5rem; padding: 0 1rem 0.6rem; }
+.overview {
+  display: grid;
+  grid-template-columns: minmax(0, 1fr);
+  gap: 0.5rem;
+  padding: 0 1rem 0.6rem;
+}
+
 .app { display: grid; grid-template-columns: minmax(0, 1fr); }
 
 /* On a phone the board comes straight after the chart, and the other panels below it. */
@@ -52,7 +65,11 @@ html, body { background: var(--paper); }
 }
 
 @media (min-width: 60rem) {
-  .overview { grid-template-columns: minmax(0, 1fr) clamp(13rem, 20vw, 22rem) clamp(12rem, 16vw, 18rem); grid-template-rows: minmax(0, 1fr); }
+  .overview {
+    grid-template-columns: minmax(0, 1fr) clamp(13rem, 20vw, 22rem) clamp(12rem, 16vw, 18rem);
+    grid-template-rows: minmax(0, 1fr);
+  }
+
   .overview > :first-child { grid-column: auto; }
 }
 
@@ -69,6 +86,14 @@ html, body { background: var(--paper); }
 .side-sheet [type="range"] { width: 100%; }
 .pair { display: grid; grid-template-columns: repeat(2, minmax(0, 1fr)); gap: 0.6rem; }
 
-.lead-fields { display: grid; gap: 0.3rem; padding: 0.6rem 0.7rem; border-radius: 0.5rem; background: var(--tone-soft); overflow-wrap: anywhere; }
+.lead-fields {
+  display: grid;
+  gap: 0.3rem;
+  padding: 0.6rem 0.7rem;
+  border-radius: 0.5rem;
+  background: var(--tone-soft);
+  overflow-wrap: anywhere;
+}
+
 .lead-fields p { display: flex; justify-content: space-between; margin: 0; color: var(--tone-ink); }
 .lead-fields input { accent-color: var(--tone); --ring: var(--tone); }

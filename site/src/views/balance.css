@@ -9,12 +9,35 @@ h3 {
   text-transform: uppercase;
 }
 
-dl { display: grid; flex: 1; grid-template-columns: minmax(0, 1fr); align-content: space-around; gap: 0.2rem; margin: 0; }
+dl {
+  display: grid;
+  flex: 1;
+  grid-template-columns: minmax(0, 1fr);
+  align-content: space-around;
+  gap: 0.2rem;
+  margin: 0;
+}
+
 dl > div { display: grid; grid-template-columns: 3.7rem 1fr; align-items: center; gap: 0.3rem; }
 dt { overflow: hidden; color: var(--foreground); text-overflow: ellipsis; white-space: nowrap; }
-dd { display: grid; grid-template-columns: 1fr 2.2rem; align-items: center; margin: 0; font-variant-numeric: tabular-nums; text-align: end; }
 
-.track, .split-bar { display: flex; overflow: hidden; height: 0.5rem; border-radius: 1rem; background: var(--border); }
+dd {
+  display: grid;
+  grid-template-columns: 1fr 2.2rem;
+  align-items: center;
+  margin: 0;
+  font-variant-numeric: tabular-nums;
+  text-align: end;
+}
+
+.track, .split-bar {
+  display: flex;
+  overflow: hidden;
+  height: 0.5rem;
+  border-radius: 1rem;
+  background: var(--border);
+}
+
 i { background: var(--tone); }
 .present :not(.together) > dd i { opacity: 0.5; }
 .together { --tone: linear-gradient(90deg, var(--first), var(--second)); }

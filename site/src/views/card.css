@@ -14,11 +14,18 @@ h3 { margin: 0; font: 600 0.95rem/1.2 var(--font-heading); text-wrap: wrap; }
 p { margin: 0; }
 
 /* The title is a button for the keyboard's sake. A press goes through it, so that it can start a drag. */
-.title { display: block; padding: 0; font: inherit; text-align: start; pointer-events: none; scroll-margin: 4rem 2rem; }
+.title {
+  display: block;
+  padding: 0;
+  font: inherit;
+  text-align: start;
+  pointer-events: none;
+  scroll-margin: 4rem 2rem;
+}
+
 .scene:hover .title { color: var(--primary-text); }
 .title:focus { outline: none; }
 .scene:has(.title:focus) { outline: 2px solid var(--ring); }
-
 
 /* The number has a gutter of its own, so that renumbering never changes a card's height. */
 .ordinal {
@@ -66,4 +73,10 @@ p { margin: 0; }
 /* While a card is carried, its tag gives the verdict. */
 :global(.lifted) .flag { opacity: 0.3; }
 
-.lull { position: absolute; inset: 0 auto 0 3px; width: 1.3rem; background: var(--lull-fill); pointer-events: none; }
+.lull {
+  position: absolute;
+  inset: 0 auto 0 3px;
+  width: 1.3rem;
+  background: var(--lull-fill);
+  pointer-events: none;
+}

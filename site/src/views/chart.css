@@ -4,15 +4,49 @@
   .chart { min-height: 19rem; }
 }
 
-header { display: flex; flex-wrap: wrap; align-items: baseline; justify-content: space-between; gap: 0 1rem; }
-.nothing { margin: auto; color: var(--muted-foreground); font: italic 1.05rem var(--font-heading); text-align: center; }
+header {
+  display: flex;
+  flex-wrap: wrap;
+  align-items: baseline;
+  justify-content: space-between;
+  gap: 0 1rem;
+}
 
-.legend { display: flex; flex-wrap: wrap; gap: 0 0.75rem; margin: 0; padding: 0; font-size: 0.75rem; list-style: none; }
+.nothing {
+  margin: auto;
+  color: var(--muted-foreground);
+  font: italic 1.05rem var(--font-heading);
+  text-align: center;
+}
+
+.legend {
+  display: flex;
+  flex-wrap: wrap;
+  gap: 0 0.75rem;
+  margin: 0;
+  padding: 0;
+  font-size: 0.75rem;
+  list-style: none;
+}
+
 .legend li { display: flex; align-items: center; gap: 0.3rem; margin: 0; }
 .line { width: 1rem; border-top: 3px solid var(--tone); }
 .tone-second .line { border-top-style: dotted; }
-.swatch { width: 0.8rem; height: 0.8rem; border: 1px solid var(--lull); border-radius: 2px; background: var(--lull-fill); }
-.told, .present { height: 0.55rem; border: 0; background: linear-gradient(var(--first) 50%, var(--second) 50%); }
+
+.swatch {
+  width: 0.8rem;
+  height: 0.8rem;
+  border: 1px solid var(--lull);
+  border-radius: 2px;
+  background: var(--lull-fill);
+}
+
+.told, .present {
+  height: 0.55rem;
+  border: 0;
+  background: linear-gradient(var(--first) 50%, var(--second) 50%);
+}
+
 .present { opacity: 0.3; }
 
 /* Each row of the frame spans the whole book, and places its boxes by percentages. */
@@ -29,11 +63,28 @@ header { display: flex; flex-wrap: wrap; align-items: baseline; justify-content:
 
 .frame > div { position: relative; }
 .frame > div > * { position: absolute; }
-.frame > div > div:not(.level) { top: 0; bottom: 0; overflow: hidden; white-space: nowrap; text-overflow: ellipsis; }
 
-.stages div { padding-left: 0.3rem; border-left: 1px solid var(--input); font: italic 0.82rem/1.15rem var(--font-heading); }
+.frame > div > div:not(.level) {
+  top: 0;
+  bottom: 0;
+  overflow: hidden;
+  white-space: nowrap;
+  text-overflow: ellipsis;
+}
 
-.band { padding: 0.15rem 0.3rem; background: var(--lull-fill); color: var(--lull); font-weight: 600; }
+.stages div {
+  padding-left: 0.3rem;
+  border-left: 1px solid var(--input);
+  font: italic 0.82rem/1.15rem var(--font-heading);
+}
+
+.band {
+  padding: 0.15rem 0.3rem;
+  background: var(--lull-fill);
+  color: var(--lull);
+  font-weight: 600;
+}
+
 .band { container-type: inline-size; }
 
 @container (width < 2.2rem) {
@@ -49,12 +100,27 @@ header { display: flex; flex-wrap: wrap; align-items: baseline; justify-content:
 
 svg { width: 100%; height: 100%; overflow: visible; }
 .wash { fill: var(--tone); opacity: 0.07; }
-.arc { fill: none; stroke: var(--tone); stroke-width: 2.5; stroke-linecap: round; vector-effect: non-scaling-stroke; }
+
+.arc {
+  fill: none;
+  stroke: var(--tone);
+  stroke-width: 2.5;
+  stroke-linecap: round;
+  vector-effect: non-scaling-stroke;
+}
+
 .tone-second .arc { stroke-dasharray: 6 4; }
 .dot { width: 6px; height: 6px; margin: -3px; border-radius: 50%; background: var(--tone); }
 .crowded .dot { display: none; }
 
-.lane-name { max-width: 2.9rem; overflow-x: clip; color: var(--tone-ink); text-overflow: ellipsis; white-space: nowrap; }
+.lane-name {
+  max-width: 2.9rem;
+  overflow-x: clip;
+  color: var(--tone-ink);
+  text-overflow: ellipsis;
+  white-space: nowrap;
+}
+
 .lane div { border-right: 1px solid var(--card); border-radius: 2px; background: var(--tone); }
 .lane .appears { opacity: 0.3; }
 
@@ -62,4 +128,8 @@ svg { width: 100%; height: 100%; overflow: visible; }
 
 .frame > .slices { position: absolute; inset: 1.3rem 0 1.1rem; }
 .slice { cursor: pointer; }
-.slice:is(:hover, .current) { border-radius: 3px; background: color-mix(in oklab, var(--foreground) 9%, transparent); }
+
+.slice:is(:hover, .current) {
+  border-radius: 3px;
+  background: color-mix(in oklab, var(--foreground) 9%, transparent);
+}

@@ -10,15 +10,36 @@
   scroll-padding-top: 5rem;
 }
 
-.stage { position: relative; display: flex; flex-direction: column; border-radius: 0.6rem; background: var(--shelf); }
+.stage {
+  position: relative;
+  display: flex;
+  flex-direction: column;
+  border-radius: 0.4rem;
+  background: var(--shelf);
+}
+
 .aside { border: 1px dashed var(--input); background: var(--paper); }
 
 /* A hint lies over its empty column, all of which still takes a card. */
-.hint { position: absolute; inset: 4.6rem 0.6rem auto; margin: 0; color: var(--muted-foreground); font-size: 0.8rem; text-align: center; }
+.hint {
+  position: absolute;
+  inset: 4.6rem 0.6rem auto;
+  margin: 0;
+  color: var(--muted-foreground);
+  font-size: 0.8rem;
+  text-align: center;
+}
+
 p.hint { pointer-events: none; }
 button.hint { height: 3.5rem; border: 1px dashed var(--input); }
 
-.cards { flex: 1; align-content: start; gap: 0.55rem; min-height: 5rem; padding: 0.35rem 0.35rem 0.8rem; }
+.cards {
+  flex: 1;
+  align-content: start;
+  gap: 0.55rem;
+  min-height: 5rem;
+  padding: 0.35rem 0.35rem 0.8rem;
+}
 
 /* The rows and their handles are extra/sortable's. The card inside fills its row. */
 .board :global(.sortable-row) { gap: 0; padding: 0; box-shadow: 0 1px 2px rgb(60 30 20 / 8%); }

@@ -1,5 +1,12 @@
 /* None of these takes up room, or the cards would shift as a scene is lifted. */
-.gap { position: absolute; inset: -6.5px 0.5rem auto; height: 3px; border-radius: 2px; pointer-events: none; }
+.gap {
+  position: absolute;
+  inset: -6.5px 0.5rem auto;
+  height: 3px;
+  border-radius: 2px;
+  pointer-events: none;
+}
+
 .gap[data-fit="fits"] { background: var(--success-mark); opacity: 0.75; }
 .gap:not([data-fit="fits"]) { border-bottom: 2px dotted var(--destructive); opacity: 0.55; }
 .below { position: absolute; inset: calc(100% + 10px) 0 auto; }
@@ -26,7 +33,15 @@
 .verdict[data-fit] { background: var(--destructive); }
 .verdict[data-fit="fits"] { background: var(--success); }
 
-.advice { position: fixed; inset: auto 1rem 1rem; z-index: 5; display: flex; justify-content: center; margin: 0; pointer-events: none; }
+.advice {
+  position: fixed;
+  inset: auto 1rem 1rem;
+  z-index: 5;
+  display: flex;
+  justify-content: center;
+  margin: 0;
+  pointer-events: none;
+}
 
 .advice span {
   display: flex;

@@ -16,9 +16,25 @@ h3 {
 
 .entry { margin-top: 0.9rem; break-inside: avoid; }
 h4 { margin: 0; font: 600 1.08rem/1.4 var(--font-heading); }
-ul { margin: 0; padding: 0; color: var(--muted-foreground); font: 0.82rem/1.5 var(--font-sans); list-style: none; }
+
+ul {
+  margin: 0;
+  padding: 0;
+  color: var(--muted-foreground);
+  font: 0.82rem/1.5 var(--font-sans);
+  list-style: none;
+}
+
 li { margin: 0; }
-blockquote { margin: 0.3rem 0 0; padding-left: 0.7rem; border-left: 2px solid var(--border); font-size: 1rem; font-style: italic; white-space: pre-wrap; }
+
+blockquote {
+  margin: 0.3rem 0 0;
+  padding-left: 0.7rem;
+  border-left: 2px solid var(--border);
+  font-size: 1rem;
+  font-style: italic;
+  white-space: pre-wrap;
+}
 
 @media screen {
   article { overflow-y: auto; max-height: calc(100dvh - 12rem); padding: 0 0.5rem 1rem; }

@@ -3,7 +3,7 @@ header {
   top: 0;
   z-index: 2;
   padding: 0.45rem 0.6rem 0.35rem;
-  border-radius: 0.6rem 0.6rem 0 0;
+  border-radius: 0.4rem 0.4rem 0 0;
   background: inherit;
 }
 
