@@ -78,6 +78,11 @@ html, body { background: var(--paper); }
   .app { grid-template-rows: auto clamp(16.5rem, 35dvh, 24rem) minmax(0, 1fr); height: 100dvh; }
 }
 
+/* A printed dialog only covers the page, which would leave the set-aside cards under the outline. */
+@media print {
+  .app:has(.outline) > :not(.outline, :has(.outline)) { display: none; }
+}
+
 /* The sheets for a scene and for the book. The chart stays clear behind them, to be watched. */
 .side-sheet { width: min(27rem, 100vw); max-width: 100vw; }
 .side-sheet::backdrop { background: rgb(40 20 20 / 8%); backdrop-filter: none; }

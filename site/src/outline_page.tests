@@ -1,5 +1,5 @@
 import test_tabs { css }
-import ./page_helpers { move, open_book }
+import ./page_helpers { move, open_book, tangled_book }
 
 with test_tabs
 
@@ -34,4 +34,21 @@ test "the outline shows a scene's details and notes" {
     == "3. Voyage 3,000 words, from Bo’s viewpoint With Bo Trust: Ann 0, Bo 0 Gulls."
   tab.click("Close")
   expect tab.count(css(".entry")) == 0
+}
+
+test "on paper, the outline is all there is, and none of it is cut off" {
+  tab = open_book(tangled_book())
+  tab.click("Outline")
+  tab.resize(700, 300)
+  on_screen = tab.texts(css(".entry"))
+  expect tab.is_visible(css(".board")) and tab.is_visible("Download")
+
+  tab.set_printing(true)
+  expect tab.texts(css(".entry")) == on_screen
+  expect not tab.is_visible(css(".board")) and not tab.is_visible("Download")
+  last = tab.bounding_box(css(".entry:nth-child(5 of .entry)"))
+  for holder in [".outline article", ".outline"] {
+    box = tab.bounding_box(css(holder))
+    expect last.y + last.height <= box.y + box.height
+  }
 }
