@@ -32,6 +32,20 @@ test "a stretch that's one word short of the limit isn't reported" {
     == ["No payoff comes before its setup, and no lull lasts 5,001 words."]
 }
 
+test "both kinds of lull go by the author's length, even one that's longer than usual" {
+  var book = small_book()
+  book.board.change_scene(3, voyage => voyage.words = 6000)
+  tab = open_book(book)
+  tab.click("Your book")
+  tab.type("Length of a long stretch", "8000")
+  expect tab.texts(css(".findings strong"))
+    == ["Apart for 8,000 words", "Nothing shifts for 8,000 words"]
+  tab.type("Length of a long stretch", "8500")
+  expect tab.count(css(".findings li, .band, .scene .lull")) == 0
+  expect tab.texts(css(".all-clear"))
+    == ["No payoff comes before its setup, and no lull lasts 8,500 words."]
+}
+
 test "payoffs that aren't set up are listed, and each leads to its card" {
   tab = open_book()
   move(tab, "Vows", ["left"])

@@ -11,12 +11,15 @@ spec fn shift_in(scene: Scene, lead: Lead) -> Int {
 }
 
 // The point before the first scene, and then one for the end of each.
-pub fn arc(order: [Scene], lead: Lead, opening_trust: Int) -> List<Point> {
-  claim result.size == order.size + 1
-  claim every read in 0..=order.size {
-    result[read].words == order[..read].sum(scene => Int(scene.words))
-      and result[read].trust == opening_trust + order[..read].sum(scene => shift_in(scene, lead))
+pub spec fn is_arc(points: [Point], order: [Scene], lead: Lead, opening_trust: Int) -> Bool {
+  points.size == order.size + 1 and every read in 0..=order.size {
+    points[read].words == order[..read].sum(scene => Int(scene.words))
+      and points[read].trust == opening_trust + order[..read].sum(scene => shift_in(scene, lead))
   }
+}
+
+pub fn arc(order: [Scene], lead: Lead, opening_trust: Int) -> List<Point> {
+  claim is_arc(result, order, lead, opening_trust)
 
   var point = Point { words: 0, trust: opening_trust }
   var points: List<Point> = [point]
@@ -78,16 +81,24 @@ spec fn are_real(found: [Stretch], order: [Scene], lull: Lull, least_words: Int)
   }
 }
 
-// Each unbroken run of the lull that has at least `least_words`, in reading order.
-pub fn stretches(order: [Scene], lull: Lull, least_words: Int) -> List<Stretch> {
-  claim are_real(result, order, lull, least_words)
-  claim every from in 0..order.size {
+// Each one ends before the next begins, so none is there twice.
+spec fn are_in_order(found: [Stretch]) -> Bool {
+  every at in 1..found.size { found[at - 1].to <= found[at].from }
+}
+
+// Each unbroken run of the lull that has at least `least_words`, once and in reading order.
+pub spec fn are_the_stretches(found: [Stretch], order: [Scene], lull: Lull, least_words: Int) -> Bool {
+  are_real(found, order, lull, least_words) and are_in_order(found) and every from in 0..order.size {
     every to in 0..=order.size {
       if is_long_run(order, lull, least_words, from, to) {
-        any it in result { it.from == from and it.to == to }
+        any it in found { it.from == from and it.to == to }
       }
     }
   }
+}
+
+pub fn stretches(order: [Scene], lull: Lull, least_words: Int) -> List<Stretch> {
+  claim are_the_stretches(result, order, lull, least_words)
 
   var found = List<Stretch>()
   var start = 0
@@ -96,7 +107,8 @@ pub fn stretches(order: [Scene], lull: Lull, least_words: Int) -> List<Stretch> 
     invariant start == 0 or not lull.covers(order[start - 1])
 
     // What has been found is real, and no run that has ended by here was missed.
-    invariant are_real(found, order, lull, least_words)
+    invariant are_real(found, order, lull, least_words) and are_in_order(found)
+    invariant every it in found { it.to <= at }
     invariant every from in 0..order.size {
       every to in 0..=at {
         if is_long_run(order, lull, least_words, from, to) {

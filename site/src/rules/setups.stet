@@ -4,17 +4,19 @@ import ./scene { Scene, SceneId }
 // A payoff that the reader would reach without having read this setup.
 pub data Flag { payoff: SceneId, setup: SceneId }
 
-// Each payoff that's read before its setup.
-pub fn early_payoffs(order: [Scene]) -> List<Flag> {
-  claim every early in 0..order.size {
+// Each payoff that's read before its setup, and nothing else.
+pub spec fn are_the_early_payoffs(flags: [Flag], order: [Scene]) -> Bool {
+  (every flag in flags { is_early(order, flag) }) and every early in 0..order.size {
     every late in early + 1..order.size {
       if order[early].setups.has(order[late].id) {
-        result.has(Flag { payoff: order[early].id, setup: order[late].id })
+        flags.has(Flag { payoff: order[early].id, setup: order[late].id })
       }
     }
   }
+}
 
-  claim every flag in result { is_early(order, flag) }
+pub fn early_payoffs(order: [Scene]) -> List<Flag> {
+  claim are_the_early_payoffs(result, order)
 
   var flags = List<Flag>()
   for at, payoff in order {

@@ -1,9 +1,9 @@
 // Every figure that the page shows about the book as a whole.
 import ./book { Book }
-import ./pacing { Point, Stretch, arc, stretches, word_count }
+import ./pacing { Point, Stretch, arc, are_the_stretches, is_arc, stretches, word_count }
 import ./scene { Lead, Scene, SceneId }
-import ./setups { Flag, early_payoffs }
-import ./shares { Viewpoints, viewpoints }
+import ./setups { Flag, are_the_early_payoffs, early_payoffs }
+import ./shares { Viewpoints, are_the_viewpoints, viewpoints }
 import ./stage { as_read, read_earlier, reading_order }
 
 pub data Survey {
@@ -20,6 +20,14 @@ pub data Survey {
 pub fn Survey.of(book: Book) -> Survey {
   claim identical(result.order, as_read(book.board.stages))
   claim result.words == as_read(book.board.stages).sum(scene => Int(scene.words))
+  claim are_the_viewpoints(result.viewpoints, result.order)
+  claim are_the_early_payoffs(result.early_payoffs, result.order)
+
+  // The arcs and the stretches go by the author's own settings.
+  claim is_arc(result.first_arc, result.order, :first, book.first.opening_trust)
+  claim is_arc(result.second_arc, result.order, :second, book.second.opening_trust)
+  claim are_the_stretches(result.apart, result.order, :apart, book.long_stretch)
+  claim are_the_stretches(result.still, result.order, :still, book.long_stretch)
 
   order = reading_order(book.board.stages)
   Survey {
@@ -79,10 +87,18 @@ pub fn Survey.words_before(self, at: Size) -> Int { @first_arc[at].words }
 
 // Scenes are numbered from 1, and one that's set aside has no number.
 pub fn Survey.number_of(self, id: SceneId) -> Int? {
+  claim match result {
+    some(number) => 1 <= number <= @order.size and @order[number - 1].id == id
+    none => every scene in @order { scene.id != id }
+  }
+
   (try @order.find_where(scene => scene.id == id)) + 1
 }
 
 // The stretches of both kinds, in the order in which they begin.
 pub fn Survey.stretches(self) -> List<Stretch> {
+  claim is_permutation(result, @apart + @still)
+  claim every at in 1..result.size { result[at - 1].from <= result[at].from }
+
   (@apart + @still).sorted_by(stretch => stretch.from)
 }
