@@ -1,7 +1,7 @@
 // Where every scene is: in a stage's column, or set aside.
 import ./lemmas { all_but, row_added, scene_added, stage_set_aside, stages_swapped, with_scene }
 import ./scene { Scene, SceneId }
-import ./stage { Stage, as_read, reading_order }
+import ./stage { Stage, as_read, reading_order, splits_at }
 
 // A row of a stage's column, or of the scenes that are set aside if `stage` is none.
 pub data Place { stage: Size?, row: Size }
@@ -31,6 +31,11 @@ fn ids_differ(scenes: [Scene]) -> Bool {
 
 // Returns none if two scenes have the same id.
 pub fn Board.of(take stages: List<Stage>, take aside: List<Scene>) -> Board? {
+  claim match result {
+    some(board) => identical(board.stages, stages) and identical(board.aside, aside)
+    none => not (as_read(stages) + aside).all_distinct(scene => scene.id)
+  }
+
   if ids_differ(reading_order(stages) + aside) { Board { stages, aside } } else { none }
 }
 
@@ -39,10 +44,27 @@ pub spec fn Board.contents(self) -> List<Scene> { as_read(@stages) + @aside }
 pub fn Board.all_scenes(self) -> List<Scene> { reading_order(@stages) + @aside }
 
 pub fn Board.column(self, stage: Size?) -> [Scene] {
+  claim identical(result, if stage is some(at) { @stages[at].scenes } else { @aside })
+
   if stage is some(at) { @stages[at].scenes } else { @aside }
 }
 
 pub fn Board.has_column(self, stage: Size?) -> Bool { stage is not some(at) or at < @stages.size }
+
+// The same stages, with the same names and in the same order, whatever scenes they hold.
+pub spec fn Board.has_stages_of(self, other: Board) -> Bool {
+  @stages.size == other.stages.size
+    and every at, stage in @stages { stage.name == other.stages[at].name }
+}
+
+// The two boards differ only in the scenes of one column.
+spec fn Board.differs_only_in(self, other: Board, changed: Size?) -> Bool {
+  @has_stages_of(other) and every column: Size? {
+    if @has_column(column) and column != changed {
+      identical(@column(column), other.column(column))
+    }
+  }
+}
 
 // Whether a scene could be put here, which may be below a column's last.
 pub fn Board.has_gap(self, place: Place) -> Bool {
@@ -70,7 +92,22 @@ pub fn Board.find(self, id: SceneId) -> Place? {
   Place { stage: none, row: try @aside.find_where(scene => scene.id == id) }
 }
 
-pub fn Board.scene(self, id: SceneId) -> Scene? { @at(try @find(id)) }
+pub fn Board.scene(self, id: SceneId) -> Scene? {
+  claim match result {
+    some(scene) => scene.id == id and @contents().has(scene)
+    none => every scene in @contents() { scene.id != id }
+  }
+
+  @at(try @find(id))
+}
+
+// Each of a column's scenes is one of the board's.
+proof fn column_is_on_board(board: Board, column: Size?) {
+  require board.has_column(column)
+  claim every scene in board.column(column) { board.contents().has(scene) }
+
+  if column is some(at) { splits_at(board.stages, at) }
+}
 
 fn Board.take_out(edit self, place: Place) -> Scene {
   proved require @has_scene_at(place)
@@ -78,8 +115,8 @@ fn Board.take_out(edit self, place: Place) -> Scene {
   claim is_permutation(old @contents(), @contents() + [result])
   claim identical(all_but(old @contents(), result.id), all_but(@contents(), result.id))
   claim every other in @contents() { other.id != result.id }
-  claim @stages.size == old @stages.size
-  claim @has_gap(place)
+  claim @differs_only_in(old self, place.stage) and @has_gap(place)
+  claim identical(@column(place.stage), (old @column(place.stage)).without(place.row))
 
   scene = if place.stage is some(at) {
     @stages[at].scenes.remove(place.row)
@@ -102,7 +139,7 @@ fn Board.take_out(edit self, place: Place) -> Scene {
 fn Board.put(edit self, scene: Scene, place: Place) {
   proved require @has_gap(place)
   proved require every other in @contents() { other.id != scene.id }
-  claim @has_column(place.stage)
+  claim @differs_only_in(old self, place.stage) and @has_column(place.stage)
   claim identical(@column(place.stage), with_scene(old @column(place.stage), place.row, scene))
   claim is_permutation(@contents(), old @contents() + [scene])
   claim identical(all_but(@contents(), scene.id), all_but(old @contents(), scene.id))
@@ -137,9 +174,37 @@ pub fn Board.move(edit self, id: SceneId, to: Place) {
   // The other scenes stay in the order that they had.
   claim identical(all_but(@contents(), id), all_but(old @contents(), id))
 
+  // It has just `to.row` others above it, and no other scene changes its column.
+  claim if old @scene(id) is some(scene) and old @has_column(to.stage) {
+    @has_stages_of(old self) and every column: Size? {
+      if @has_column(column) {
+        others = all_but(old @column(column), id)
+        identical(
+          @column(column),
+          if column == to.stage {
+            with_scene(others, min(to.row, others.size), scene)
+          } else {
+            others
+          },
+        )
+      }
+    }
+  } else {
+    identical(self, old self)
+  }
+
   from = @find(id) else return
   if not @has_column(to.stage) { return }
   scene = @take_out(from)
+  prove old @scene(id) == scene
+  prove every column: Size? {
+    if @has_column(column) { identical(@column(column), all_but(old @column(column), id)) }
+  } by {
+    column_is_on_board(self, column)
+    filter_all(@column(column), it => it.id != id)
+    if column == from.stage { scene_added(@column(column), from.row, scene) }
+  }
+
   @put(scene, Place { ..to, row: min(to.row, @column(to.stage).size) })
 }
 
@@ -147,6 +212,8 @@ pub fn Board.move(edit self, id: SceneId, to: Place) {
 pub fn Board.add(edit self, scene: Scene, stage: Size?) {
   claim if old @find(scene.id) is none and old @has_column(stage) {
     is_permutation(@contents(), old @contents() + [scene])
+      and identical(@column(stage), old @column(stage) + [scene])
+      and @differs_only_in(old self, stage)
   } else {
     identical(self, old self)
   }
@@ -191,6 +258,10 @@ pub fn Board.delete(edit self, id: SceneId) {
 // Adds a stage that has no name or scenes yet, with `at` others before it.
 pub fn Board.add_stage(edit self, at: Size) {
   claim identical(as_read(@stages), as_read(old @stages))
+  claim identical(@aside, old @aside)
+  claim if at <= old @stages.size {
+    identical(@stages, old @stages[..at] + [Stage { name: "" }] + old @stages[at..])
+  }
 
   if at > @stages.size { return }
   @stages.insert(at, Stage { name: "" })
@@ -198,6 +269,10 @@ pub fn Board.add_stage(edit self, at: Size) {
 
 pub fn Board.rename_stage(edit self, at: Size, name: Str) {
   claim identical(as_read(@stages), as_read(old @stages))
+  claim identical(@aside, old @aside)
+  claim if at < old @stages.size {
+    identical(@stages, (old @stages).with_item_at(at, Stage { ..old @stages[at], name }))
+  }
 
   if at >= @stages.size { return }
   @stages[at].name = name
@@ -206,6 +281,11 @@ pub fn Board.rename_stage(edit self, at: Size, name: Str) {
 // Swaps a stage with the one to its right. Their scenes go with them.
 pub fn Board.swap_stages(edit self, left: Size) {
   claim is_permutation(@contents(), old @contents())
+  claim identical(@aside, old @aside)
+  claim identical(
+    @stages,
+    if left + 1 < old @stages.size { (old @stages).swapped(left, left + 1) } else { old @stages },
+  )
 
   if left + 1 >= @stages.size { return }
   @stages.swap(left, left + 1)
@@ -215,6 +295,12 @@ pub fn Board.swap_stages(edit self, left: Size) {
 // The stage's scenes are set aside, and so none is lost.
 pub fn Board.remove_stage(edit self, at: Size) {
   claim is_permutation(@contents(), old @contents())
+  claim if at < old @stages.size {
+    identical(@stages, (old @stages).without(at))
+      and identical(@aside, old @aside + old @stages[at].scenes)
+  } else {
+    identical(self, old self)
+  }
 
   if at >= @stages.size { return }
   proof stage_set_aside(@stages, @aside, at)

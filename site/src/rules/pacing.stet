@@ -87,14 +87,21 @@ spec fn are_in_order(found: [Stretch]) -> Bool {
 }
 
 // Each unbroken run of the lull that has at least `least_words`, once and in reading order.
-pub spec fn are_the_stretches(found: [Stretch], order: [Scene], lull: Lull, least_words: Int) -> Bool {
-  are_real(found, order, lull, least_words) and are_in_order(found) and every from in 0..order.size {
-    every to in 0..=order.size {
-      if is_long_run(order, lull, least_words, from, to) {
-        any it in found { it.from == from and it.to == to }
+pub spec fn are_the_stretches(
+  found: [Stretch],
+  order: [Scene],
+  lull: Lull,
+  least_words: Int,
+) -> Bool {
+  are_real(found, order, lull, least_words)
+    and are_in_order(found)
+    and every from in 0..order.size {
+      every to in 0..=order.size {
+        if is_long_run(order, lull, least_words, from, to) {
+          any it in found { it.from == from and it.to == to }
+        }
       }
     }
-  }
 }
 
 pub fn stretches(order: [Scene], lull: Lull, least_words: Int) -> List<Stretch> {
