@@ -1,5 +1,7 @@
 // Where every scene is: in a stage's column, or set aside.
-import ./lemmas { all_but, row_added, scene_added, stage_set_aside, stages_swapped, with_scene }
+import ./lemmas {
+  all_but, row_added, same_ids, scene_added, stage_set_aside, stages_swapped, with_scene,
+}
 import ./scene { Scene, SceneId }
 import ./stage { Stage, as_read, reading_order, splits_at }
 
@@ -117,6 +119,11 @@ fn Board.take_out(edit self, place: Place) -> Scene {
   claim every other in @contents() { other.id != result.id }
   claim @differs_only_in(old self, place.stage) and @has_gap(place)
   claim identical(@column(place.stage), (old @column(place.stage)).without(place.row))
+  claim every column: Size? {
+    if @has_column(column) {
+      identical(@column(column), all_but(old @column(column), result.id))
+    }
+  }
 
   scene = if place.stage is some(at) {
     @stages[at].scenes.remove(place.row)
@@ -133,6 +140,16 @@ fn Board.take_out(edit self, place: Place) -> Scene {
   }
 
   proof scene_added(rest, index, scene)
+  prove every column: Size? {
+    if @has_column(column) {
+      identical(@column(column), all_but(old @column(column), scene.id))
+    }
+  } by {
+    column_is_on_board(self, column)
+    filter_all(@column(column), it => it.id != scene.id)
+    if column == place.stage { scene_added(@column(column), place.row, scene) }
+  }
+
   scene
 }
 
@@ -197,14 +214,6 @@ pub fn Board.move(edit self, id: SceneId, to: Place) {
   if not @has_column(to.stage) { return }
   scene = @take_out(from)
   prove old @scene(id) == scene
-  prove every column: Size? {
-    if @has_column(column) { identical(@column(column), all_but(old @column(column), id)) }
-  } by {
-    column_is_on_board(self, column)
-    filter_all(@column(column), it => it.id != id)
-    if column == from.stage { scene_added(@column(column), from.row, scene) }
-  }
-
   @put(scene, Place { ..to, row: min(to.row, @column(to.stage).size) })
 }
 
@@ -234,25 +243,76 @@ pub fn Board.unused_id(self) -> SceneId {
 // Puts a new draft of a scene in the place of the one that has its id.
 pub fn Board.rewrite(edit self, scene: Scene) {
   claim identical(all_but(@contents(), scene.id), all_but(old @contents(), scene.id))
+  claim match old @find(scene.id) {
+    some(place) => @differs_only_in(old self, place.stage)
+      and identical(@column(place.stage), (old @column(place.stage)).with_item_at(place.row, scene))
+    none => identical(self, old self)
+  }
 
   place = @find(scene.id) else return
   _ = @take_out(place)
   @put(scene, place)
 }
 
+// The scene keeps its id, or the change would land on another.
 pub fn Board.change_scene(edit self, id: SceneId, make_change: pure fn(edit Scene)) {
+  claim identical(all_but(@contents(), id), all_but(old @contents(), id))
+  claim match old @find(id) {
+    some(place) => @has_scene_at(place)
+      and @at(place).id == id
+      and @differs_only_in(old self, place.stage)
+      and identical(
+        @column(place.stage),
+        (old @column(place.stage)).with_item_at(place.row, @at(place)),
+      )
+    none => identical(self, old self)
+  }
+
   var scene = @scene(id) else return
   make_change(edit scene)
-  @rewrite(scene)
+  @rewrite(Scene { ..scene, id })
 }
 
 // Deletes a scene for good. Its payoffs forget it, or a later scene that got its id would become
 // their setup.
 pub fn Board.delete(edit self, id: SceneId) {
-  _ = @take_out(@find(id) else return)
-  for scene in @all_scenes().filter(it => it.setups.has(id)) {
-    @rewrite(Scene { ..scene, setups: scene.setups.filter(setup => setup != id) })
+  // Every other scene stays in its column, in order, and loses nothing but that link.
+  claim if old @find(id) is none {
+    identical(self, old self)
+  } else {
+    @has_stages_of(old self) and every column: Size? {
+      if @has_column(column) {
+        are_unlinked(@column(column), all_but(old @column(column), id), id)
+      }
+    }
   }
+
+  _ = @take_out(@find(id) else return)
+  @unlink(id)
+}
+
+// `now` is `before` with the links to one setup taken out, and no other change.
+spec fn are_unlinked(now: [Scene], before: [Scene], setup: SceneId) -> Bool {
+  now.size == before.size and every row, scene in now {
+    identical(scene, Scene { ..before[row], setups: scene.setups })
+      and scene.setups == before[row].setups.filter(it => it != setup)
+  }
+}
+
+fn Board.unlink(edit self, setup: SceneId) {
+  claim @has_stages_of(old self) and every column: Size? {
+    if @has_column(column) { are_unlinked(@column(column), old @column(column), setup) }
+  }
+
+  for edit stage in @stages { unlink_all(edit stage.scenes, setup) }
+  unlink_all(edit @aside, setup)
+  proof same_ids(@stages, old @stages, @aside, old @aside)
+}
+
+fn unlink_all(edit scenes: List<Scene>, setup: SceneId) {
+  claim are_unlinked(scenes, old scenes, setup)
+
+  for edit scene in scenes { scene.setups.retain(it => it != setup) }
 }
 
 // Adds a stage that has no name or scenes yet, with `at` others before it.

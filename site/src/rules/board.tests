@@ -1,4 +1,4 @@
-import ./helpers { board_of, ids, scenes_of }
+import ./helpers { board_of, ids, link, scenes_of }
 
 test "scenes are read down each column and then to the right" {
   board = board_of([[4, 1], [], [5, 2, 3]], aside: [9])
@@ -51,6 +51,22 @@ test "a deleted scene stops being a setup, even of a scene that's set aside" {
   board.rewrite(Scene { id: 3, setups: [4] })
   board.delete(4)
   expect board.all_scenes() == scenes_of([1]) + [Scene { id: 2, setups: [1] }, Scene { id: 3 }]
+}
+
+test "a deletion leaves all else about the other scenes as it was" {
+  var board = board_of([[1, 2], [3]], aside: [4, 5])
+  for payoff in [1, 3, 4] { link(edit board, payoff, 2) }
+  board.delete(2)
+  expect board == board_of([[1], [3]], aside: [4, 5])
+}
+
+test "a change to one scene can't land on another, or bring back one that has gone" {
+  var board = board_of([[1, 2]], aside: [3])
+  board.change_scene(1, scene => scene.id = 3)
+  board.change_scene(7, scene => scene.title = "Gone")
+  board.rewrite(Scene { id: 7 })
+  board.delete(7)
+  expect board == board_of([[1, 2]], aside: [3])
 }
 
 test "stages are added, renamed and swapped" {

@@ -80,3 +80,17 @@ pub proof fn stage_set_aside(stages: [Stage], aside: [Scene], at: Size) {
   splits_at(stages, at)
   permutation_distinct(after, before, it => it.id)
 }
+
+pub spec fn have_same_ids(scenes: [Scene], others: [Scene]) -> Bool {
+  scenes.size == others.size and every at, scene in scenes { scene.id == others[at].id }
+}
+
+// Whether an id repeats doesn't depend on anything else about the scenes.
+pub proof fn same_ids(stages: [Stage], others: [Stage], aside: [Scene], others_aside: [Scene]) {
+  require stages.size == others.size and have_same_ids(aside, others_aside)
+  require every at, stage in stages { have_same_ids(stage.scenes, others[at].scenes) }
+  claim have_same_ids(as_read(stages), as_read(others))
+  claim (as_read(stages) + aside).all_distinct(it => it.id) == (as_read(others) + others_aside).all_distinct(it => it.id)
+
+  if stages.size > 0 { same_ids(stages[..stages.size - 1], others[..stages.size - 1], aside, others_aside) }
+}
