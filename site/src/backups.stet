@@ -14,6 +14,7 @@ pub fn download() {
 
 // Returns false if the author would rather keep the book that she has.
 pub fn replace_with(book: Book) -> Bool {
+  desk.catch_up()
   has_work = desk.book != sample.book() and desk.book != Book.blank()
   if has_work and not await is_sure() { return false }
   desk.change(it => it = copy book)

@@ -1,5 +1,6 @@
+import json
 import test_tabs { css, open_tab, role }
-import ./page_helpers { card, move, open_book, titles }
+import ./page_helpers { card, move, open_book, small_book, titles }
 
 with test_tabs
 
@@ -66,6 +67,15 @@ test "a book is only replaced once the author agrees, and Undo brings it back" {
   expect tab.count(css(".scene")) == 0
   tab.click("Undo")
   expect tab.count(css(".scene")) == 6
+}
+
+test "the author is asked before a book is replaced that this tab hasn't heard of" {
+  tab = open_tab("/")
+  tab.store(:unsent, "book", json.encode(small_book()), is_heard: false)
+  tab.click("Start your own book")
+  expect tab.is_visible("Replace “Small”?")
+  tab.click("Cancel")
+  expect tab.stored(:unsent, "book") == json.encode(small_book())
 }
 
 test "a saved book that can't be read is offered for download" {

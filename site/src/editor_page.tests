@@ -156,3 +156,20 @@ test "a backup that was edited by hand, with repeats and a huge id, can still be
   tab.click("Add a scene to Reunion")
   expect titles(tab, "Reunion") == ["Vows", "Odd", "Untitled scene"]
 }
+
+test "a new scene doesn't become the setup of a link that was left dangling" {
+  tab = open_book()
+  open_scene(tab, 1)
+  tab.type("Pays off", "dream")
+
+  // The link is chosen just after a tab that this one hasn't heard from has deleted its setup.
+  var theirs = small_book()
+  theirs.board.delete(6)
+  tab.store(:unsent, "book", json.encode(theirs), is_heard: false)
+  tab.click(role(:option, "Dream (set aside)"))
+  tab.click("Done")
+  tab.click("Add a scene to Reunion")
+  tab.click("Done")
+  expect titles(tab, "Reunion") == ["Vows", "Untitled scene"]
+  expect tab.texts(css(".flag")).is_empty()
+}

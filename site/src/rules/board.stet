@@ -11,6 +11,11 @@ pub data Place { stage: Size?, row: Size }
 pub type Board { pub readonly stages: List<Stage> = [], pub readonly aside: List<Scene> = [] }
   // No scene is in two places.
   claim (as_read(@stages) + @aside).all_distinct(scene => scene.id)
+  // Only editing or deleting a scene can cost the author one, or any of its notes. This covers
+  // methods that are added later. The private two are steps of the others.
+  claim every method except [rewrite, change_scene, delete, take_out, unlink] {
+    every scene in old @contents() { @contents().has(scene) }
+  }
 
 // A board as it's saved, which may have been changed by hand since.
 pub data Layout { stages: List<Stage>, aside: List<Scene> }
@@ -232,11 +237,13 @@ pub fn Board.add(edit self, scene: Scene, stage: Size?) {
   }
 }
 
+// A link can outlive its setup, as when another tab deletes that. A new scene mustn't inherit it.
 pub fn Board.unused_id(self) -> SceneId {
-  claim every scene in @contents() { scene.id != result }
+  claim every scene in @contents() { scene.id != result and not scene.setups.has(result) }
 
-  var id = @all_scenes().size + 1
-  while @find(id) is not none { id += 1 }
+  scenes = @all_scenes()
+  var id = scenes.size + 1
+  while scenes.any(scene => scene.id == id or scene.setups.has(id)) { id += 1 }
   id
 }
 

@@ -90,7 +90,10 @@ pub proof fn same_ids(stages: [Stage], others: [Stage], aside: [Scene], others_a
   require stages.size == others.size and have_same_ids(aside, others_aside)
   require every at, stage in stages { have_same_ids(stage.scenes, others[at].scenes) }
   claim have_same_ids(as_read(stages), as_read(others))
-  claim (as_read(stages) + aside).all_distinct(it => it.id) == (as_read(others) + others_aside).all_distinct(it => it.id)
+  claim (as_read(stages) + aside).all_distinct(it => it.id)
+    == (as_read(others) + others_aside).all_distinct(it => it.id)
 
-  if stages.size > 0 { same_ids(stages[..stages.size - 1], others[..stages.size - 1], aside, others_aside) }
+  if stages.size > 0 {
+    same_ids(stages[..stages.size - 1], others[..stages.size - 1], aside, others_aside)
+  }
 }
