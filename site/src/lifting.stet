@@ -3,8 +3,7 @@
 import extra/sortable
 import ./desk
 import ./rules/board { Place }
-import ./rules/book { Book }
-import ./rules/landing { Lifted, lift }
+import ./rules/landing { Lifted, lift, with_move }
 import ./rules/scene { SceneId }
 import ./rules/setups { stranded_payoffs }
 import ./rules/survey { Survey }
@@ -20,17 +19,17 @@ pub live lifted: Lifted? = if @lifted_id is some(id) { lift(desk.book.board, id)
 pub live target: Place? = @drag.planned.map(move => place_of(move.to))
 
 // Every figure is drawn from these, so the arcs bend while a scene is still in the air.
-pub live book = with_move(desk.book, @lifted_id, @target)
+pub live book = if @lifted_id is some(id) and @target is some(place) {
+  with_move(desk.book, id, place)
+} else {
+  desk.book
+}
+
 pub live survey = Survey.of(@book)
 pub live stranded = stranded_payoffs(@survey.order, @book.board.aside)
 
 fn place_of(gap: sortable.Place) -> Place {
   Place { stage: if gap.list + 1 < @lists.size { gap.list } else { none }, row: gap.index }
-}
-
-fn with_move(take moved: Book, id: SceneId?, to: Place?) -> Book {
-  if id is some(scene) and to is some(place) { moved.board.move(scene, place) }
-  moved
 }
 
 fn put_down(move: sortable.Move<SceneId>) {

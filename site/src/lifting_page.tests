@@ -1,5 +1,5 @@
 import test_tabs { BrowserTab, css }
-import ./page_helpers { carry, move, open_book, places, small_book, titles }
+import ./page_helpers { carry, move, open_book, places, small_book, tangled_book, titles }
 
 with test_tabs
 
@@ -89,4 +89,23 @@ test "the advice names whichever limits the scene has" {
   move(tab, "Kiss", ["right", "right"])
   carry(tab, "Vows", [])
   expect tab.texts(css(".advice")) == ["“Vows” can go anywhere. One of its setups is set aside."]
+}
+
+test "a setup that's set aside rules out no gap, and its payoff is flagged wherever it lands" {
+  var book = small_book()
+  book.board.change_scene(1, ball => ball.setups = [6])
+  tab = open_book(book)
+  carry(tab, "Ball", ["right", "right"])
+  expect tab.count(css(".gap")) == 7 and tab.count(css(".gap[data-fit='fits']")) == 7
+  expect tab.texts(css(".verdict")) == ["Fits here"]
+  tab.press("enter")
+  expect titles(tab, "Reunion").has("Ball")
+  expect tab.texts(css(".flag")) == ["Its setup, “Dream”, is set aside"]
+}
+
+test "a gap can be both before a setup and after a payoff" {
+  tab = open_book(tangled_book())
+  carry(tab, "Voyage", [])
+  expect gap(tab, 1) == "Before its setup" and gap(tab, 5) == "Too early and too late"
+  expect gap(tab, 5, is_below: true) == "After its payoff"
 }
