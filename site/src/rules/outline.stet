@@ -12,6 +12,7 @@ pub data Section { heading: Text, entries: List<Entry> }
 // in the reading order, so they count up from 1 without a gap.
 pub fn sections(stages: [Stage]) -> List<Section> {
   claim result.size == stages.size
+  claim every at, section in result { section.heading == stages[at].heading() }
   claim every at, section in result {
     section.entries.size == stages[at].scenes.size and every row, entry in section.entries {
       identical(entry.scene, stages[at].scenes[row])
@@ -41,6 +42,9 @@ pub fn summary(book: Book) -> Text {
 
 // What the outline says below a scene's title, a line for each fact.
 pub fn details(book: Book, entry: Entry) -> List<Text> {
+  claim names_setups(result, as_read(book.board.stages), entry)
+  claim warns_of_aside(result, book.board.aside, entry)
+
   scene = entry.scene
   teller = if scene.viewpoint is some(lead) { "{book.name_of(lead)}’s" } else { "another" }
   cast = Lead.all.filter(lead => scene.has(lead)).map(lead => book.name_of(lead))
@@ -53,9 +57,40 @@ pub fn details(book: Book, entry: Entry) -> List<Text> {
   lines + setup_lines(book, entry)
 }
 
+// Each of the entry's setups has a line, with a warning exactly when it's read after the entry.
+spec fn names_setups(lines: [Text], order: [Scene], entry: Entry) -> Bool {
+  every at, setup in order {
+    if entry.scene.setups.has(setup.id) and setup.name() returns name {
+      if entry.number <= at {
+        lines.has("Pays off scene {at + 1}, “{name}” ⚠ which comes later")
+      } else {
+        lines.has("Pays off scene {at + 1}, “{name}”")
+      }
+    }
+  }
+}
+
+spec fn warns_of_aside(lines: [Text], aside: [Scene], entry: Entry) -> Bool {
+  if any setup in aside { entry.scene.setups.has(setup.id) } {
+    lines.has("⚠ Pays off a scene that is set aside")
+  }
+}
+
 fn setup_lines(book: Book, entry: Entry) -> List<Text> {
+  claim names_setups(result, as_read(book.board.stages), entry)
+  claim warns_of_aside(result, book.board.aside, entry)
+
+  // Those are its only lines.
+  spec setups = entry.scene.setups
+  claim result.size
+    == as_read(book.board.stages).count(it => setups.has(it.id))
+      + min(1, book.board.aside.count(it => setups.has(it.id)))
+
   var lines = List<Text>()
-  for at, setup in reading_order(book.board.stages) {
+  order = reading_order(book.board.stages)
+  for at, setup in order {
+    invariant names_setups(lines, order[..at], entry)
+
     if not entry.scene.pays_off(setup) { continue }
     warning = if at + 1 > entry.number { " ⚠ which comes later" } else { "" }
     lines.push("Pays off scene {at + 1}, “{setup.name()}”{warning}")

@@ -1,5 +1,6 @@
 import ./board { Board }
 import ./book { Person }
+import ./helpers { board_of }
 import ./scene { Part }
 
 test "the outline has each stage and scene in order, and nothing that's set aside" {
@@ -83,4 +84,16 @@ test "whatever is typed, the headings are the board's" (columns: List<List<Text>
 
   lines = markdown(book).replace("\r", "\n").lines().map(line => copy line)
   expect lines.filter(line => line.starts_with("#")) == expected
+}
+
+test "each of a scene's setups is named in reading order, with a warning on the later ones" {
+  var book = Book { board: board_of([[4, 1], [], [5, 2, 3]], aside: [8, 9]) }
+  book.board.change_scene(5, scene => scene.setups = [3, 9, 1, 2, 8, 4])
+  expect details(book, sections(book.board.stages)[2].entries[0])[3..] == [
+    "Pays off scene 1, “Scene 4”",
+    "Pays off scene 2, “Scene 1”",
+    "Pays off scene 4, “Scene 2” ⚠ which comes later",
+    "Pays off scene 5, “Scene 3” ⚠ which comes later",
+    "⚠ Pays off a scene that is set aside",
+  ]
 }
