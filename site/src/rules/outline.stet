@@ -104,7 +104,7 @@ fn setup_lines(book: Book, entry: Entry) -> List<Text> {
 }
 
 pub fn markdown(book: Book) -> Text {
-  var text = "# {book.name()}\n\n{summary(book)}\n"
+  var text = "# {book.name()}\n\n{as_prose(summary(book))}\n"
   for section in sections(book.board.stages) {
     text.add("\n## {section.heading}\n")
     for entry in section.entries {
@@ -115,6 +115,13 @@ pub fn markdown(book: Book) -> Text {
   }
 
   text
+}
+
+// A line that starts with one of these could be a heading, or open a block that hides all the rest.
+const block_marks = ascii_set("#`~<>*+-_[")
+
+fn as_prose(line: Str) -> Text {
+  if line.bytes.first() is some(byte) and block_marks.has(byte) { "\\{line}" } else { line }
 }
 
 // Notes are quoted line by line, so that nothing in them can pass for a stage or a scene.

@@ -97,3 +97,21 @@ test "each of a scene's setups is named in reading order, with a warning on the 
     "⚠ Pays off a scene that is set aside",
   ]
 }
+
+test "nor can the book's title, a stage's name or a lead's pass for a heading" (typed: Text) {
+  trap = "{typed}\n### 1. Trap\r## Trap"
+  person = Person { name: trap }
+  var book = Book { title: trap, first: person, second: person, board: board_of([[1]]) }
+  book.board.rename_stage(0, trap)
+  book.board.change_scene(1, scene => scene.viewpoint = Lead.first)
+
+  lines = markdown(book).replace("\r", "\n").lines().map(line => copy line)
+  expect lines.filter(line => line.starts_with("#"))
+    == ["# {book.name()}", "## {book.board.stages[0].heading()}", "### 1. Scene 1"]
+}
+
+test "a lead's name that starts like Markdown stays a name" {
+  name = each("## Nora", "```", "~~~", "<!--")
+  book = Book { ..Book.blank(), first: Person { name } }
+  expect markdown(book).lines()[2] == "\\{name} and Lead B · 0 scenes · 0 words"
+}
