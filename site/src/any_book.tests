@@ -1,0 +1,75 @@
+// The page is read back against model.tests, on books that nobody chose.
+import test_tabs { BrowserTab, css }
+import ./model { drawn_book, has_ann, has_bo, share }
+import ./page_helpers { open_book, places }
+import ./rules/book { Book }
+import ./rules/scene { Lead }
+
+with test_tabs
+
+const lull_marks = [("Apart", ".lull-apart"), ("Nothing shifts", ".lull-still")]
+
+test "the cards, the findings and the figures are the model's" {
+  set_time_limit(3m)
+  book = drawn_book(each(0..40))
+  tab = open_book(book)
+  expect_cards(tab, book)
+  expect_findings(tab, book)
+  expect_figures(tab, book)
+}
+
+fn expect_cards(tab: BrowserTab, book: Book) {
+  order = model.order(book)
+  expect tab.texts(css(".scene h3"))
+    == List.filled_by(order.size, at => "{at + 1} {order[at].title}")
+      + book.board.aside.map(it => it.title)
+  for at, scene in order {
+    expect tab.texts(css("[data-scene='{scene.id}'] .flag")) == model.flags(book, at)
+    drags = model.long_drags(book).filter(it => it.first <= at + 1 <= it.last)
+    for (label, mark) in lull_marks {
+      expect tab.count(css("[data-scene='{scene.id}'] {mark}"))
+        == drags.count(it => it.label == label)
+    }
+  }
+
+  expect tab.count(css(".aside :is(.flag, .lull)")) == 0
+}
+
+fn expect_findings(tab: BrowserTab, book: Book) {
+  findings = model.findings(book)
+  expect tab.texts(css(".findings li")) == findings
+  expect tab.texts(css(".findings .badge")).join("")
+    == if findings.is_empty() { "" } else { "{findings.size}" }
+  expect tab.is_visible(css(".all-clear")) == findings.is_empty()
+  for (label, mark) in lull_marks {
+    drags = model.long_drags(book).filter(it => it.label == label)
+    expect places(tab, ".band{mark}") == drags.map(it => model.span(book, it.first, it.last))
+  }
+}
+
+fn expect_figures(tab: BrowserTab, book: Book) {
+  order = model.order(book)
+  expect tab.texts(css(".summary")) == ["Ann and Bo · {model.tally(order)}"]
+  expect tab.texts(css(".stage:not(.aside) .tally"))
+    == book.board.stages.map(it => model.tally(it.scenes))
+  expect tab.texts(css(".balance dl > div")) == [
+    "Ann {share(order, it => it.viewpoint == Lead.first)}",
+    "Bo {share(order, it => it.viewpoint == Lead.second)}",
+    "Others {share(order, it => it.viewpoint is none)}",
+    "Ann {share(order, has_ann)}",
+    "Bo {share(order, has_bo)}",
+    "Together {share(order, it => has_ann(it) and has_bo(it))}",
+  ]
+
+  (opening, ending) = (model.trust(book, 0), model.trust(book, order.size))
+  expect tab.texts(css(".legend li"))[..2]
+    == ["Ann {opening.0} to {ending.0}", "Bo {opening.1} to {ending.1}"]
+  if model.words(order) == 0 { return }
+  expect tab.count(css(".dot")) == 2 * (order.size + 1)
+  expect places(tab, ".slice") == List.filled_by(order.size, at => model.span(book, at + 1, at + 1))
+  for at, scene in order {
+    (ann, bo) = model.trust(book, at + 1)
+    expect tab.attribute(css(".slice:nth-child({at + 1})"), "data-tip")
+      == "{at + 1}. {scene.title} leaves Ann at {ann} and Bo at {bo}"
+  }
+}
