@@ -1,7 +1,7 @@
 // The page is read back against model.tests, on books that nobody chose.
 import test_tabs { BrowserTab, css }
 import ./model { drawn_book, has_ann, has_bo, share }
-import ./page_helpers { open_book, places }
+import ./page_helpers { carry, open_book, places }
 import ./rules/book { Book }
 import ./rules/scene { Lead }
 
@@ -16,6 +16,55 @@ test "the cards, the findings and the figures are the model's" {
   expect_cards(tab, book)
   expect_findings(tab, book)
   expect_figures(tab, book)
+}
+
+test "the outline is the model's, line for line, on the screen and in the file" {
+  set_time_limit(3m)
+  book = drawn_book(each(40..60))
+  tab = open_book(book)
+  tab.click("Outline")
+  tab.click("Download")
+  expected = model.outline(book)
+  expect tab.downloads()[0].text().lines().filter(line => line != "").map(line => copy line)
+    == expected
+  expect tab.texts(css(".outline article :is(h2, .byline, h3, h4, li, blockquote)"))
+    == expected.map(line => without_mark(line))
+}
+
+fn without_mark(line: Str) -> Text {
+  (mark, rest) = line.cut(' ')
+  if mark is "#" | "##" | "###" | "-" | ">" { rest else "" } else { line }
+}
+
+test "every gap on the board says what the model does of a lifted scene" {
+  set_time_limit(3m)
+  seed = each(60..90)
+  book = drawn_book(seed)
+  scenes = model.order(book) + book.board.aside
+  lifted = scenes[seed % scenes.size]
+  others = model.order(book).filter(it => it.id != lifted.id)
+  tab = open_book(book)
+  carry(tab, lifted.title, [])
+
+  var read = 0, gaps = 0
+  for stage in book.board.stages {
+    column = stage.scenes.filter(it => it.id != lifted.id)
+    marks = if column.last() is some(last) {
+      column.map(it => "[data-scene='{it.id}'] ~ .gap") + ["[data-scene='{last.id}'] ~ .below .gap"]
+    } else {
+      [".stage[aria-label='{stage.name}'] .alone .gap"]
+    }
+
+    for row, mark in marks {
+      expect tab.name_of(css(mark))
+        == model.verdict(lifted, others[..read + row], others[read + row..])
+    }
+
+    read += column.size
+    gaps += marks.size
+  }
+
+  expect tab.count(css(".gap")) == gaps
 }
 
 fn expect_cards(tab: BrowserTab, book: Book) {

@@ -147,3 +147,55 @@ pub fn span(book: Book, first: Int, last: Int) -> Text {
     .map(part => "{(F64(part) * 10_000.0 / F64(words(scenes))).round() / 100.0}")
     .join(" ")
 }
+
+// The lines under a scene's title in the outline.
+pub fn details(book: Book, at: Size) -> List<Text> {
+  scenes = order(book)
+  scene = scenes[at]
+  teller = match scene.viewpoint {
+    some(:first) => "Ann’s"
+    some(:second) => "Bo’s"
+    none => "another"
+  }
+
+  var cast = List<Text>()
+  if has_ann(scene) { cast.push("Ann") }
+  if has_bo(scene) { cast.push("Bo") }
+  cast.extend(scene.others)
+
+  var lines: List<Text> = ["{scene.words.with_commas()} words, from {teller} viewpoint"]
+  if not cast.is_empty() { lines.push("With {cast.join(", ")}") }
+  lines.push("Trust: Ann {signed(scene.first.shift)}, Bo {signed(scene.second.shift)}")
+  for other, setup in scenes {
+    warning = if other > at { " ⚠ which comes later" } else { "" }
+    if scene.setups.has(setup.id) { lines.push("Pays off scene {other + 1}, “{setup.title}”{warning}") }
+  }
+
+  if not needed(scene, book.board.aside).is_empty() { lines.push("⚠ Pays off a scene that is set aside") }
+  lines
+}
+
+// The outline's lines as Markdown, without the blank ones.
+pub fn outline(book: Book) -> List<Text> {
+  var lines: List<Text> = ["# Drawn", "Ann and Bo · {tally(order(book))}"]
+  var read = 0
+  for stage in book.board.stages {
+    lines.push("## {stage.name}")
+    for scene in stage.scenes {
+      lines.push("### {read + 1}. {scene.title}")
+      lines.extend(details(book, read).map(line => "- {line}"))
+      if not scene.notes.is_empty() { lines.push("> {scene.notes}") }
+      read += 1
+    }
+  }
+
+  lines
+}
+
+// What a gap should say of a lifted scene, given the other scenes on each side of it.
+pub fn verdict(lifted: Scene, before: [Scene], after: [Scene]) -> Text {
+  is_early = not needed(lifted, after).is_empty()
+  is_late = before.any(it => it.setups.has(lifted.id))
+  if is_early and is_late { return "Too early and too late" }
+  if is_early { "Before its setup" } else if is_late { "After its payoff" } else { "Fits here" }
+}
