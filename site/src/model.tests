@@ -42,7 +42,11 @@ pub fn drawn_book(seed: Int) -> Book {
       notes: "Note on S{id}.".repeat(dice.below(2) * 30),
     }
 
-    if dice.below(4) == 0 { aside.push(scene) } else { stages[dice.below(stages.size)].scenes.push(scene) }
+    if dice.below(4) == 0 {
+      aside.push(scene)
+    } else {
+      stages[dice.below(stages.size)].scenes.push(scene)
+    }
   }
 
   Book {
@@ -98,7 +102,9 @@ pub fn long_drags(book: Book) -> List<Drag> {
       var to = from
       while to < scenes.size and drags(label, scenes[to]) { to += 1 }
       length = words(scenes[from..to])
-      if length >= book.long_stretch { found.push(Drag { label, first: from + 1, last: to, words: length }) }
+      if length >= book.long_stretch {
+        found.push(Drag { label, first: from + 1, last: to, words: length })
+      }
     }
   }
 
@@ -119,7 +125,12 @@ pub fn findings(book: Book) -> List<Text> {
   }
 
   early + stranded + long_drags(book).map(it => {
-    extent = if it.first == it.last { "Scene {it.first}," } else { "Scenes {it.first} to {it.last}, from" }
+    extent = if it.first == it.last {
+      "Scene {it.first},"
+    } else {
+      "Scenes {it.first} to {it.last}, from"
+    }
+
     "{it.label} for {it.words.with_commas()} words {extent} “{scenes[it.first - 1].title}”."
   })
 }
@@ -168,10 +179,15 @@ pub fn details(book: Book, at: Size) -> List<Text> {
   lines.push("Trust: Ann {signed(scene.first.shift)}, Bo {signed(scene.second.shift)}")
   for other, setup in scenes {
     warning = if other > at { " ⚠ which comes later" } else { "" }
-    if scene.setups.has(setup.id) { lines.push("Pays off scene {other + 1}, “{setup.title}”{warning}") }
+    if scene.setups.has(setup.id) {
+      lines.push("Pays off scene {other + 1}, “{setup.title}”{warning}")
+    }
   }
 
-  if not needed(scene, book.board.aside).is_empty() { lines.push("⚠ Pays off a scene that is set aside") }
+  if not needed(scene, book.board.aside).is_empty() {
+    lines.push("⚠ Pays off a scene that is set aside")
+  }
+
   lines
 }
 
