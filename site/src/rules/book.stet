@@ -37,3 +37,10 @@ pub fn Book.person(self, lead: Lead) -> edit Person {
 pub fn Book.name_of(self, lead: Lead) -> Text {
   one_line(@person(lead).name, if lead == :first { "Lead A" } else { "Lead B" })
 }
+
+// What's saved, or downloaded as a backup, reads back as the same book.
+pub proof fn reads_back(book: Book) {
+  claim if json.encode(book) returns text and json.try_decode<Book>(text) returns read_back {
+    read_back == book
+  }
+}
