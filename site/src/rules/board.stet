@@ -3,7 +3,7 @@ import ./lemmas {
   all_but, row_added, same_ids, scene_added, stage_set_aside, stages_swapped, with_scene,
 }
 import ./scene { Scene, SceneId }
-import ./stage { Stage, as_read, reading_order, splits_at }
+import ./stage { Stage, as_read, reading_order }
 
 // A row of a stage's column, or of the scenes that are set aside if `stage` is none.
 pub data Place { stage: Size?, row: Size }
@@ -112,8 +112,6 @@ pub fn Board.scene(self, id: SceneId) -> Scene? {
 proof fn column_is_on_board(board: Board, column: Size?) {
   require board.has_column(column)
   claim every scene in board.column(column) { board.contents().has(scene) }
-
-  if column is some(at) { splits_at(board.stages, at) }
 }
 
 fn Board.take_out(edit self, place: Place) -> Scene {
@@ -218,7 +216,6 @@ pub fn Board.move(edit self, id: SceneId, to: Place) {
   from = @find(id) else return
   if not @has_column(to.stage) { return }
   scene = @take_out(from)
-  prove old @scene(id) == scene
   @put(scene, Place { ..to, row: min(to.row, @column(to.stage).size) })
 }
 

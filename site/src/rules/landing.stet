@@ -4,7 +4,7 @@ import ./book { Book }
 import ./lemmas { all_but, row_added, with_scene }
 import ./scene { Scene, SceneId }
 import ./setups { Flag, are_the_early_payoffs, early_payoffs }
-import ./stage { Stage, as_read, position, reading_order, splits_at }
+import ./stage { Stage, as_read, position, reading_order }
 import ./survey { Survey }
 
 pub type Fit =
@@ -88,17 +88,17 @@ pub proof fn gaps_foretell_the_flags(book: Book, id: SceneId, stage: Size, row: 
       and with_move(book, id, Place { stage, row }) returns moved
       and Survey.of(moved) returns survey {
     spec at = as_read(lifted.stages[..stage]).size + row
+
+    // The move leaves every other stage as it was while the scene was in the air.
     prove every column in 0..lifted.stages.size {
       if column != stage { identical(moved.board.stages[column], lifted.stages[column]) }
     } by {
       prove identical(moved.board.column(column), all_but(book.board.column(column), id))
     }
 
-    prove identical(
-      moved.board.column(stage),
-      with_scene(lifted.stages[stage].scenes, row, lifted.scene),
-    )
     row_added(lifted.stages, moved.board.stages, [], stage, row, lifted.scene)
+
+    // So the new reading order is the other scenes, with this one at the gap's position.
     prove identical(survey.order, with_scene(lifted.others, at, lifted.scene))
     prove every other in lifted.others { other.id != id }
     fit_foretells(lifted.scene, lifted.others, at, survey.order, survey.early_payoffs)

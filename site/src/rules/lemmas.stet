@@ -78,7 +78,6 @@ pub proof fn stage_set_aside(stages: [Stage], aside: [Scene], at: Size) {
   claim after.all_distinct(it => it.id) == before.all_distinct(it => it.id)
 
   splits_at(stages, at)
-  permutation_distinct(after, before, it => it.id)
 }
 
 pub spec fn have_same_ids(scenes: [Scene], others: [Scene]) -> Bool {
