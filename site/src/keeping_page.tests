@@ -3,6 +3,7 @@ import json
 import test_tabs { BrowserTab, css }
 import ./page_helpers { move, open_book, open_scene, small_book }
 import ./rules/book { Book }
+import ./rules/scene { Part, Scene }
 
 with test_tabs
 
@@ -11,14 +12,15 @@ fn saved(tab: BrowserTab) -> Book? { json.try_decode<Book>(try tab.stored(:unsen
 // Every scene has long, untidy notes and a guest, and the one that's set aside pays off two others.
 fn annotated_book() -> Book {
   var book = small_book()
-  for id in 1..=6 {
-    book.board.change_scene(id, scene => {
-      scene.notes = "  “Scene” {id}\n\n{"on and on ".repeat(60)}\n"
-      scene.others = ["Guest {id}"]
+  for scene in book.board.all_scenes() {
+    book.board.rewrite(Scene {
+      ..scene,
+      notes: "  “Scene” {scene.id}\n\n{"on and on ".repeat(60)}\n",
+      others: ["Guest {scene.id}"],
+      setups: if scene.title == "Dream" { [3, 1] } else { scene.setups },
     })
   }
 
-  book.board.change_scene(6, dream => dream.setups = [3, 1])
   book
 }
 
@@ -65,19 +67,21 @@ test "each of the editor's fields changes only its own part of its own scene" {
   tab.press("enter")
   tab.type("Pays off", "kiss")
   tab.press("enter")
-  book.board.change_scene(6, dream => {
-    dream.title = "Nightmare"
-    dream.words = 1_000_000
-    dream.viewpoint = none
-    dream.second.appears = false
-    dream.first.shift = -5
-    dream.others = ["Guest 6", "Vi"]
-    dream.setups = [1, 3, 4]
-  })
+  nightmare = Scene {
+    id: 6,
+    title: "Nightmare",
+    words: 1_000_000,
+    first: Part { shift: -5 },
+    second: Part { appears: false, shift: 5 },
+    others: ["Guest 6", "Vi"],
+    setups: [1, 3, 4],
+    notes: book.board.aside[0].notes,
+  }
 
+  book.board.rewrite(nightmare)
   expect saved(tab) == book
   tab.type("Notes", " Two\n\nlines ")
-  book.board.change_scene(6, dream => dream.notes = " Two\n\nlines ")
+  book.board.rewrite(Scene { ..nightmare, notes: " Two\n\nlines " })
   expect saved(tab) == book
 }
 

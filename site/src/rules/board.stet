@@ -258,12 +258,17 @@ pub fn Board.rewrite(edit self, scene: Scene) {
   @put(scene, place)
 }
 
+fn changed(take scene: Scene, make_change: pure fn(edit Scene)) -> Scene {
+  make_change(edit scene)
+  scene
+}
+
 // The scene keeps its id, or the change would land on another.
 pub fn Board.change_scene(edit self, id: SceneId, make_change: pure fn(edit Scene)) {
   claim identical(all_but(@contents(), id), all_but(old @contents(), id))
   claim match old @find(id) {
     some(place) => @has_scene_at(place)
-      and @at(place).id == id
+      and identical(@at(place), Scene { ..changed(old @at(place), make_change), id })
       and @differs_only_in(old self, place.stage)
       and identical(
         @column(place.stage),
@@ -272,9 +277,8 @@ pub fn Board.change_scene(edit self, id: SceneId, make_change: pure fn(edit Scen
     none => identical(self, old self)
   }
 
-  var scene = @scene(id) else return
-  make_change(edit scene)
-  @rewrite(Scene { ..scene, id })
+  scene = @scene(id) else return
+  @rewrite(Scene { ..changed(scene, make_change), id })
 }
 
 // Deletes a scene for good. Its payoffs forget it, or a later scene that got its id would become
