@@ -1,11 +1,22 @@
 // The page is read back against model.tests, on books that nobody chose.
-import test_tabs { BrowserTab, css }
+import json
+import test_tabs { BrowserTab, css, wait }
 import ./model { drawn_book, has_ann, has_bo, share }
-import ./page_helpers { carry, open_book, places }
+import ./page_helpers { card, carry, open_book, places }
+import ./rules/board { Board }
 import ./rules/book { Book }
 import ./rules/scene { Lead }
+import ./rules/stage { Stage }
 
 with test_tabs
+
+const routes: List<Text> = [
+  "down down down",
+  "left down",
+  "right right",
+  "up up",
+  "right right right right right",
+]
 
 const lull_marks = [("Apart", ".lull-apart"), ("Nothing shifts", ".lull-still")]
 
@@ -67,6 +78,57 @@ test "every gap on the board says what the model does of a lifted scene" {
   expect tab.count(css(".gap")) == gaps
 }
 
+test "a carried scene is judged and counted where it's shown, and is saved just there" {
+  set_time_limit(3m)
+  seed = each(90..110)
+  book = drawn_book(seed)
+  scenes = model.order(book) + book.board.aside
+  lifted = scenes[seed % scenes.size]
+  tab = open_book(book)
+  tab.set_reduced_motion(true)
+  carry(tab, lifted.title, routes[seed % routes.size].split(' ').list())
+  wait(1s)
+
+  shown = as_shown(tab, book)
+  order = model.order(shown)
+  verdict = match order.find(lifted) {
+    some(at) => model.verdict(lifted, order[..at], order[at + 1..])
+    none => "Won’t count"
+  }
+
+  expect tab.texts(css(".verdict")) == [verdict]
+  expect_findings(tab, shown)
+  expect_figures(tab, shown)
+  expect tab.stored(:unsent, "book") == json.encode(book)
+  tab.press("enter")
+  expect_cards(tab, shown)
+  expect tab.stored(:unsent, "book") == json.encode(shown)
+}
+
+// The book with its scenes wherever their cards are now.
+fn as_shown(tab: BrowserTab, book: Book) -> Book {
+  scenes = Map.of(model.order(book) + book.board.aside, it => (it.title, it))
+  stages = book.board.stages.map(stage => Stage {
+    ..stage,
+    scenes: from_the_top(tab, stage.name).map(it => scenes[it]),
+  })
+
+  aside = from_the_top(tab, "Set aside").map(it => scenes[it])
+  expect stages.sum(it => it.scenes.size) + aside.size == scenes.size
+  Book { ..book, board: Board.of(stages, aside) else panic("a card is shown twice") }
+}
+
+// A carried card stays where it was in the document, so its place has to be read from the screen.
+fn from_the_top(tab: BrowserTab, column: Str) -> List<Text> {
+  names = tab.texts(css(".scene .title"))
+  boxes = tab.bounding_boxes(css(".scene .title"))
+  stage = tab.bounding_box(css(".stage[aria-label='{column}']"))
+  var rows = List.filled_by(names.size, at => at)
+  rows.retain(row => stage.x <= boxes[row].x < stage.x + stage.width)
+  rows.sort_with((a, b) => boxes[a].y < boxes[b].y)
+  rows.map(row => names[row])
+}
+
 fn expect_cards(tab: BrowserTab, book: Book) {
   order = model.order(book)
   expect tab.texts(css(".scene h3"))
@@ -74,6 +136,8 @@ fn expect_cards(tab: BrowserTab, book: Book) {
       + book.board.aside.map(it => it.title)
   for at, scene in order {
     expect tab.texts(css("[data-scene='{scene.id}'] .flag")) == model.flags(book, at)
+    expect card(tab, scene.id)[1..].map(it => not it.contains("(absent)"))
+      == [has_ann(scene), has_bo(scene)]
     drags = model.long_drags(book).filter(it => it.first <= at + 1 <= it.last)
     for (label, mark) in lull_marks {
       expect tab.count(css("[data-scene='{scene.id}'] {mark}"))
@@ -115,6 +179,8 @@ fn expect_figures(tab: BrowserTab, book: Book) {
     == ["Ann {opening.0} to {ending.0}", "Bo {opening.1} to {ending.1}"]
   if model.words(order) == 0 { return }
   expect tab.count(css(".dot")) == 2 * (order.size + 1)
+  expect tab.count(css(".lane.tone-first div")) == order.count(has_ann)
+  expect tab.count(css(".lane.tone-second div")) == order.count(has_bo)
   expect places(tab, ".slice") == List.filled_by(order.size, at => model.span(book, at + 1, at + 1))
   for at, scene in order {
     (ann, bo) = model.trust(book, at + 1)
