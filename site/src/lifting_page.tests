@@ -109,3 +109,12 @@ test "a gap can be both before a setup and after a payoff" {
   expect gap(tab, 1) == "Before its setup" and gap(tab, 5) == "Too early and too late"
   expect gap(tab, 5, is_below: true) == "After its payoff"
 }
+
+test "the advice names the last of several setups, and notices any that's set aside" {
+  var book = tangled_book()
+  book.board.change_scene(2, letter => letter.setups = [7, 3, 1])
+  tab = open_book(book)
+  carry(tab, "Letter", [])
+  expect tab.texts(css(".advice"))
+    == ["“Letter” can go between “Voyage” and “Kiss”. One of its setups is set aside."]
+}

@@ -1,5 +1,5 @@
 import test_tabs { css, role }
-import ./page_helpers { open_book, open_scene }
+import ./page_helpers { open_book, open_scene, tangled_book }
 
 with test_tabs
 
@@ -40,4 +40,12 @@ test "a name that's left half entered goes to the scene that it was typed for" {
   tab.type("Who else appears", "Aunt Vi")
   tab.click("Next scene")
   expect tab.texts(css(".scene:has(.cast) .title")) == ["Ball"]
+}
+
+test "a scene with several links names them all, in both directions" {
+  tab = open_book(tangled_book())
+  expect tab.name_of(css("[data-scene='1'] .mark"))
+    == "Pays off “Vows”, “Dream”, “Voyage”, “Gale”, “Kiss”"
+  open_scene(tab, 5)
+  expect tab.texts(css(".sets-up")) == ["Sets up 1. Ball · 3. Voyage · Dream (set aside)"]
 }

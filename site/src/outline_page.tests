@@ -1,5 +1,5 @@
 import test_tabs { css }
-import ./page_helpers { move, open_book, tangled_book }
+import ./page_helpers { move, open_book, small_book, tangled_book }
 
 with test_tabs
 
@@ -51,4 +51,14 @@ test "on paper, the outline is all there is, and none of it is cut off" {
     box = tab.bounding_box(css(holder))
     expect last.y + last.height <= box.y + box.height
   }
+}
+
+test "notes of several paragraphs are in the outline whole" {
+  var book = small_book()
+  book.board.change_scene(3, voyage => voyage.notes = "Gulls.\nRain.\r\n\nLand.\rHome.\n")
+  tab = open_book(book)
+  tab.click("Outline")
+  tab.click("Download")
+  expect tab.texts(css(".entry blockquote")) == ["Gulls. Rain. Land. Home."]
+  expect tab.downloads()[0].text().contains("\n\n> Gulls.\n> Rain.\n> \n> Land.\n> Home.\n\n### 4.")
 }
