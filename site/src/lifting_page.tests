@@ -1,5 +1,6 @@
 import test_tabs { BrowserTab, css }
 import ./page_helpers { carry, move, open_book, places, small_book, tangled_book, titles }
+import ./rules/board { Place }
 
 with test_tabs
 
@@ -117,4 +118,16 @@ test "the advice names the last of several setups, and notices any that's set as
   carry(tab, "Letter", [])
   expect tab.texts(css(".advice"))
     == ["“Letter” can go between “Voyage” and “Kiss”. One of its setups is set aside."]
+}
+
+test "the verdict is right at each row of a long column" {
+  var book = small_book()
+  for id in [3, 4, 5, 6] { book.board.move(id, Place { stage: 0, row: 9 }) }
+  tab = open_book(book)
+  carry(tab, "Kiss", ["up", "up", "up"])
+  (early, fits, late) = ("Before its setup", "Fits here", "After its payoff")
+  for verdict in [early, early, fits, fits, late, late] {
+    expect tab.texts(css(".verdict")) == [verdict]
+    tab.press("down")
+  }
 }
