@@ -1,13 +1,11 @@
 // Nothing that the author has written is lost along the way. These compare all that's saved.
 import json
-import test_tabs { BrowserTab, css }
-import ./page_helpers { move, open_book, open_scene, small_book }
+import test_tabs { css }
+import ./page_helpers { move, open_book, open_scene, saved, small_book }
 import ./rules/book { Book }
 import ./rules/scene { Part, Scene }
 
 with test_tabs
-
-fn saved(tab: BrowserTab) -> Book? { json.try_decode<Book>(try tab.stored(:unsent, "book")) }
 
 // Every scene has long, untidy notes and a guest, and the one that's set aside pays off two others.
 fn annotated_book() -> Book {

@@ -101,6 +101,8 @@ pub fn open_book(book: Book = small_book()) -> BrowserTab {
   tab
 }
 
+pub fn saved(tab: BrowserTab) -> Book? { json.try_decode<Book>(try tab.stored(:unsent, "book")) }
+
 // Moves a card by the keys, without putting it down.
 pub fn carry(tab: BrowserTab, title: Str, keys: [Str]) {
   tab.press_in("Move {title}", "enter")
