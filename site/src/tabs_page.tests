@@ -1,7 +1,8 @@
 // One book in two tabs. A tab that's frozen, or kept for the Back button, doesn't hear the other.
 import json
-import test_tabs { BrowserTab, css }
-import ./page_helpers { open_book, open_scene, saved, small_book }
+import test_tabs { BrowserTab, css, wait }
+import ./model { drawn_book }
+import ./page_helpers { move, open_book, open_scene, saved, small_book }
 import ./rules/book { Book }
 
 with test_tabs
@@ -47,4 +48,105 @@ test "agreeing to replace one book doesn't replace another that has come since" 
   tab.store(:unsent, "book", json.encode(theirs))
   tab.click("Replace it")
   expect saved(tab) == theirs
+}
+
+// Every control that changes the book.
+type Control =
+  | card
+  | new_scene
+  | stage_name
+  | stage_left
+  | stage_right
+  | new_stage
+  | remove_stage
+  | title
+  | stage
+  | words
+  | viewpoint
+  | appears
+  | shift
+  | cast
+  | setups
+  | notes
+  | delete
+  | book_title
+  | lead_name
+  | opening_trust
+  | long_stretch
+
+// Calls `meanwhile` just before the step that makes the change.
+fn work(tab: BrowserTab, control: Control, meanwhile: fn()) {
+  match control {
+    :card | :new_scene | :stage_name => {}
+    :stage_left | :stage_right | :new_stage | :remove_stage => tab.click("Options for Middle")
+    :book_title | :lead_name | :opening_trust | :long_stretch => tab.click("Your book")
+    else => open_scene(tab, 4)
+  }
+
+  meanwhile()
+  match control {
+    :card => move(tab, "Ball", ["right"])
+    :new_scene => tab.click("Add a scene to Middle")
+    :stage_name => tab.press_in("Name of stage 1", "x")
+    :stage_left => tab.click("Move left")
+    :stage_right => tab.click("Move right")
+    :new_stage => tab.click("Add a stage after this")
+    :remove_stage => tab.click("Remove this stage")
+    :title | :book_title => tab.press_in("Title", "x")
+    :stage => tab.type("Stage", "Meeting")
+    :words => tab.press_in("Words", "7")
+    :viewpoint => tab.click(css(".segmented button", text: "Bo"))
+    :appears => tab.click("Ann appears")
+    :shift => tab.type("Change in Ann’s trust", "-4")
+    :cast => {
+      tab.type("Who else appears", "Vi")
+      tab.press("enter")
+    }
+    :setups => tab.click("Remove: 2. Letter")
+    :notes => tab.press_in("Notes", "x")
+    :delete => tab.click("Delete scene")
+    :lead_name => tab.press_in("Lead A", "x")
+    :opening_trust => tab.type("Ann’s opening trust", "9")
+    :long_stretch => tab.type("Length of a long stretch", "2500")
+  }
+}
+
+test "a control only changes the book that the author was looking at, and says if it didn't" {
+  set_time_limit(3m)
+  control = each(Control.all)
+  tab = open_book()
+  if each(false, true) {
+    theirs = drawn_book(Int(control))
+    work(tab, control, () => save_unheard(tab, theirs))
+    expect saved(tab) == theirs and tab.texts(css("h1")) == ["Drawn"]
+    expect tab.count(css(".toast")) == 1 and tab.has_text(css(".toast"), "another tab")
+  } else {
+    work(tab, control, () => {})
+    expect saved(tab) != small_book() and not tab.has_text(css("body"), "another tab")
+  }
+}
+
+test "whatever leaves the page is of the book that's saved" {
+  (dialog, button) =
+    each(("Outline", "Download"), ("Outline", "Copy"), ("Your book", "Download a backup"))
+  theirs = drawn_book(0)
+  tab = open_book()
+  tab.click(dialog)
+  save_unheard(tab, theirs)
+  tab.click(button)
+  text = tab.copied() else tab.downloads()[0].text()
+  if dialog == "Outline" {
+    expect text.lines().filter(it => it != "").map(it => copy it) == model.outline(theirs)
+  } else {
+    expect text == json.encode(theirs)
+  }
+}
+
+test "a tab catches up when the author comes back to it" {
+  tab = open_book()
+  tab.hide()
+  save_unheard(tab, drawn_book(0))
+  tab.show()
+  wait(1s)
+  expect tab.texts(css("h1")) == ["Drawn"]
 }
