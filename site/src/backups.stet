@@ -9,16 +9,22 @@ import ./rules/wording { file_name }
 import ./sample
 
 pub fn download() {
+  desk.catch_up()
   Files.download(File([json.encode(desk.book)], file_name(desk.book.name(), "json")))
 }
 
 // Returns false if the author would rather keep the book that she has.
 pub fn replace_with(book: Book) -> Bool {
   desk.catch_up()
-  has_work = desk.book != sample.book() and desk.book != Book.blank()
-  if has_work and not await is_sure() { return false }
+  while desk.book != sample.book() and desk.book != Book.blank() {
+    asked_about = copy desk.book
+    if not await is_sure() { return false }
+
+    // Another tab may have changed the book while the question was open.
+    if desk.book == asked_about { break }
+  }
+
   desk.change(it => it = copy book)
-  true
 }
 
 fn is_sure() -> Bool {

@@ -30,18 +30,26 @@ pub live can_undo = @history.can_undo()
 pub live can_redo = @history.can_redo()
 
 // Makes a change as one step of Undo. A run of changes from the same `field` is one step too.
-pub fn change(make_change: pure fn(edit Book), field: Text? = none) {
-  catch_up()
+//
+// A change is worked out from what's on the screen, such as a stage's position or a field's whole
+// text. So if that's out of date, this shows the saved book instead, and returns false.
+pub fn change(make_change: pure fn(edit Book), field: Text? = none) -> ignorable Bool {
+  if catch_up() {
+    toasts.show("The book had changed in another tab. It’s up to date now, so try that again.")
+    return false
+  }
+
   before = @saved.change(it => {
     was = copy it
     make_change(edit it)
     was
   })
 
-  if before == @book { return }
+  if before == @book { return true }
   if field is none or field != @last_field { @history.record(before) }
   end_step()
   @last_field = field
+  true
 }
 
 pub fn change_scene(id: SceneId, make_change: pure fn(edit Scene), field: Text? = none) {
@@ -64,11 +72,20 @@ pub fn step_forward() {
   end_step()
 }
 
-// A tab that was asleep may not have heard what another has saved.
-pub fn catch_up() {
+// A tab that was asleep may not have heard what another has saved. Returns true if it hadn't.
+pub fn catch_up() -> ignorable Bool {
   known = copy @book
   @saved.read_again()
-  if known != @book { forget_history() }
+  if known == @book { return false }
+  forget_history()
+  true
+}
+
+task catch_up_on_return {
+  loop {
+    await Window.wait_for(["visibilitychange", "pageshow", "focus"])
+    catch_up()
+  }
 }
 
 fn forget_history() {

@@ -38,9 +38,8 @@ pub fn close() {
 }
 
 pub fn add_scene(stage: Size?) {
-  desk.catch_up()
   id = desk.book.board.unused_id()
-  desk.change(it => it.board.add(Scene { id, viewpoint: Lead.first }, stage))
+  if not desk.change(it => it.board.add(Scene { id, viewpoint: Lead.first }, stage)) { return }
   open(id)
   Window.focus("scene-title")
 }
@@ -51,7 +50,7 @@ pub fn send_to_foot_of(id: SceneId, stage: Size?) {
 
 pub fn delete(id: SceneId) {
   name = desk.name_of(id)
+  if not desk.change(it => it.board.delete(id)) { return }
   close()
-  desk.change(it => it.board.delete(id))
   desk.offer_undo("Deleted “{name}”.")
 }

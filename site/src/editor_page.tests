@@ -139,6 +139,8 @@ test "a new scene is its own, even if a tab that this one hasn't heard from has 
   theirs.board.add(Scene { id: 7, title: "Theirs" }, 0)
   tab.store(:unsent, "book", json.encode(theirs), is_heard: false)
   tab.click("Add a scene to Meeting")
+  expect tab.count(role(:dialog)) == 0 and titles(tab, "Meeting") == ["Ball", "Letter", "Theirs"]
+  tab.click("Add a scene to Meeting")
   tab.type("Title", "Ours")
   expect titles(tab, "Meeting") == ["Ball", "Letter", "Theirs", "Ours"]
 }
@@ -158,16 +160,10 @@ test "a backup that was edited by hand, with repeats and a huge id, can still be
 }
 
 test "a new scene doesn't become the setup of a link that was left dangling" {
-  tab = open_book()
-  open_scene(tab, 1)
-  tab.type("Pays off", "dream")
-
-  // The link is chosen just after a tab that this one hasn't heard from has deleted its setup.
-  var theirs = small_book()
-  theirs.board.delete(6)
-  tab.store(:unsent, "book", json.encode(theirs), is_heard: false)
-  tab.click(role(:option, "Dream (set aside)"))
-  tab.click("Done")
+  var book = small_book()
+  book.board.delete(6)
+  book.board.change_scene(1, ball => ball.setups = [6])
+  tab = open_book(book)
   tab.click("Add a scene to Reunion")
   tab.click("Done")
   expect titles(tab, "Reunion") == ["Vows", "Untitled scene"]

@@ -47,7 +47,10 @@ test "agreeing to replace one book doesn't replace another that has come since" 
   theirs = Book { ..small_book(), title: "Theirs" }
   tab.store(:unsent, "book", json.encode(theirs))
   tab.click("Replace it")
-  expect saved(tab) == theirs
+  expect saved(tab) == theirs and tab.is_visible("Replace “Theirs”?")
+  wait(1s)
+  tab.click("Replace it")
+  expect saved(tab) == Book.blank()
 }
 
 // Every control that changes the book.

@@ -183,7 +183,7 @@ fn Board.put(edit self, scene: Scene, place: Place) {
 }
 
 // `to.row` counts the rows that are left once the scene is lifted. Nothing happens if there's no
-// such scene or column, as when another tab has just removed one.
+// such scene or column.
 pub fn Board.move(edit self, id: SceneId, to: Place) {
   // No scene is lost, repeated or changed, so each keeps its notes wherever it goes.
   claim is_permutation(@contents(), old @contents())
@@ -234,7 +234,7 @@ pub fn Board.add(edit self, scene: Scene, stage: Size?) {
   }
 }
 
-// A link can outlive its setup, as when another tab deletes that. A new scene mustn't inherit it.
+// A saved book or a backup may have a link to a scene that has gone. A new scene mustn't inherit it.
 pub fn Board.unused_id(self) -> SceneId {
   claim every scene in @contents() { scene.id != result and not scene.setups.has(result) }
 

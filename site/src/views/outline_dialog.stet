@@ -10,6 +10,7 @@ import ../rules/wording { file_name }
 action copy_outline() {
   skip if running
 
+  desk.catch_up()
   if await Clipboard.write(outline.markdown(desk.book)) {
     toasts.show("The outline is copied.", kind: :success)
   } else {
@@ -18,6 +19,7 @@ action copy_outline() {
 }
 
 fn download_outline() {
+  desk.catch_up()
   Files.download(File([outline.markdown(desk.book)], file_name(desk.book.name(), "md")))
 }
 

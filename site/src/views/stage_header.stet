@@ -70,13 +70,11 @@ view StageMenu(at: Size, stage: Stage) {
 }
 
 pub fn add_stage(at: Size) {
-  desk.change(it => it.board.add_stage(at))
-  Window.focus("stage-{at}")
+  if desk.change(it => it.board.add_stage(at)) { Window.focus("stage-{at}") }
 }
 
 fn remove_stage(at: Size, stage: Stage) {
   fate = if stage.scenes.is_empty() { "" } else { ", and set its scenes aside" }
   news = "Removed “{stage.heading()}”{fate}."
-  desk.change(it => it.board.remove_stage(at))
-  desk.offer_undo(news)
+  if desk.change(it => it.board.remove_stage(at)) { desk.offer_undo(news) }
 }
