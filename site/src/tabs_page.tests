@@ -1,6 +1,6 @@
 // One book in two tabs. A tab that's frozen, or kept for the Back button, doesn't hear the other.
 import json
-import test_tabs { BrowserTab, css, wait }
+import test_tabs { BrowserTab, css, open_tab, wait }
 import ./model { drawn_book }
 import ./page_helpers { move, open_book, open_scene, saved, small_book }
 import ./rules/book { Book }
@@ -152,4 +152,15 @@ test "a tab catches up when the author comes back to it" {
   tab.show()
   wait(1s)
   expect tab.texts(css("h1")) == ["Drawn"]
+}
+
+test "an open editor doesn't bring back the length that another tab has changed" {
+  tab = open_book()
+  other = open_tab("/")
+  open_scene(tab, 1)
+  open_scene(other, 1)
+  other.type("Words", "4321")
+  expect tab.value("Words") == "4321"
+  tab.type("Words", "x")
+  expect saved(tab)?.board.scene(1)?.words == 4321
 }
