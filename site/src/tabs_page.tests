@@ -164,3 +164,16 @@ test "an open editor doesn't bring back the length that another tab has changed"
   tab.type("Words", "x")
   expect saved(tab)?.board.scene(1)?.words == 4321
 }
+
+test "after another tab's change, an open sheet shows just what a newly opened one does" {
+  set_time_limit(3m)
+  seed = each(0..3)
+  opener = each(css("[data-scene='1']"), "Your book", "Outline")
+  tab = open_book(drawn_book(seed))
+  tab.click(opener)
+  tab.store(:unsent, "book", json.encode(drawn_book(seed + 3)))
+  followed = tab.screen()
+  tab.reload()
+  tab.click(opener)
+  expect followed == tab.screen()
+}
