@@ -52,6 +52,7 @@ test "a length that isn't one leaves the old length" {
   tab = open_book()
   open_scene(tab, 1)
   tab.type("Words", typed)
+  expect tab.value("Words") == typed
   tab.press("escape")
   expect card(tab, 1)[0] == "1,000 words · Ann’s view"
 }

@@ -177,3 +177,22 @@ test "after another tab's change, an open sheet shows just what a newly opened o
   tab.click(opener)
   expect followed == tab.screen()
 }
+
+test "a length that was refused doesn't stay in its field" {
+  tab = open_book()
+  open_scene(tab, 1)
+  save_unheard(tab, Book { ..small_book(), title: "Theirs" })
+  tab.press_in("Words", "7")
+  expect tab.value("Words") == "1000"
+}
+
+test "a slip in the length goes back to the other tab's count, even in the middle of an edit" {
+  tab = open_book()
+  open_scene(tab, 1)
+  tab.type("Words", "12")
+  var theirs = small_book()
+  theirs.board.change_scene(1, ball => ball.words = 4321)
+  tab.store(:unsent, "book", json.encode(theirs))
+  tab.press("x")
+  expect saved(tab) == theirs
+}

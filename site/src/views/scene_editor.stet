@@ -94,9 +94,15 @@ view StageField(scene: Scene) {
 view WordsField(scene: Scene) {
   var words: Words = scene.words
 
+  task follow_the_book {
+    restart on scene.words
+
+    @words = scene.words
+  }
+
   fn save() {
     count = @words
-    desk.change_scene(scene.id, it => it.words = count, field: "words")
+    if not desk.change_scene(scene.id, it => it.words = count, field: "words") { @words = scene.words }
   }
 
   <label>"Words" <input inputmode="numeric" value={edit @words} on.input={save()}/></label>
