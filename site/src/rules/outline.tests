@@ -115,3 +115,11 @@ test "a lead's name that starts like Markdown stays a name" {
   book = Book { ..Book.blank(), first: Person { name } }
   expect markdown(book).lines()[2] == "\\{name} and Lead B · 0 scenes · 0 words"
 }
+
+test "a note can't add a stage or hide the scenes after it, and a title keeps all its words" {
+  var book = Book { board: board_of([[1, 2]]) }
+  book.board.change_scene(1, scene => scene.notes = "## Ideas\n<!-- ask Jo")
+  book.board.change_scene(2, scene => scene.title = "<Flashback> Room #")
+  expect markdown(book).contains(`> \#\# Ideas`) and markdown(book).contains(`> \<!-- ask Jo`)
+  expect markdown(book).contains(`### 2. \<Flashback\> Room \#`)
+}
