@@ -1,6 +1,8 @@
+import random
 import ./board { Board }
 import ./book { Person }
 import ./helpers { board_of }
+import ./markdown_reader { read_markdown }
 import ./scene { Part }
 
 test "the outline has each stage and scene in order, and nothing that's set aside" {
@@ -122,4 +124,51 @@ test "a note can't add a stage or hide the scenes after it, and a title keeps al
   book.board.change_scene(2, scene => scene.title = "<Flashback> Room #")
   expect markdown(book).contains(`> \#\# Ideas`) and markdown(book).contains(`> \<!-- ask Jo`)
   expect markdown(book).contains(`### 2. \<Flashback\> Room \#`)
+}
+
+const snippets: List<Text> = [
+  "Nora", "é", "1", "12.", "3)", " ", "    ", "\t", "\n", "\n\n", "\r", "\r\n", "#", "## ", "---",
+  "- ", "+ ", "===", ":-:", "|", "*", "**", "_", "`", "```", "~~~", "<!--", "<b>", "> ", "[Jo]: x",
+  "![a](b)", "&", "&copy;", "\\", "!", ".",
+]
+
+fn drawn_text(edit dice: random.Rng) -> Text {
+  var text = ""
+  for _ in 0..dice.below(7) { text.add(snippets[dice.below(snippets.size)]) }
+  text
+}
+
+fn drawn_book(seed: Int) -> Book {
+  var dice = random.new(u64(seed))
+  var book = Book { title: drawn_text(edit dice), board: board_of([[1], [2]]) }
+  for at, lead in Lead.all {
+    book.person(lead).name = drawn_text(edit dice)
+    book.board.rename_stage(at, drawn_text(edit dice))
+    book.board.rewrite(Scene {
+      id: at + 1,
+      title: drawn_text(edit dice),
+      viewpoint: lead,
+      others: [drawn_text(edit dice)],
+      setups: [2 - at],
+      notes: drawn_text(edit dice) + drawn_text(edit dice),
+    })
+  }
+
+  book
+}
+
+test "once it's rendered, the Markdown says just what the outline on the screen does" {
+  book = drawn_book(each(0..500))
+  var expected: List<Text> = ["# {book.name()}", summary(book)]
+  for section in sections(book.board.stages) {
+    expected.push("## {section.heading}")
+    for entry in section.entries {
+      expected.push("### {entry.number}. {entry.scene.name()}")
+      expected.extend(details(book, entry).map(line => "- {line}"))
+      notes = entry.scene.notes.trim().replace("\r\n", "\n").replace("\r", "\n")
+      expected.extend(notes.lines().map(line => "> {line.trim()}"))
+    }
+  }
+
+  expect read_markdown(markdown(book)) == expected
 }
