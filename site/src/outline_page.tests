@@ -60,5 +60,7 @@ test "notes of several paragraphs are in the outline whole" {
   tab.click("Outline")
   tab.click("Download")
   expect tab.texts(css(".entry blockquote")) == ["Gulls. Rain. Land. Home."]
-  expect tab.downloads()[0].text().contains("\n\n> Gulls.\n> Rain.\n> \n> Land.\n> Home.\n\n### 4.")
+  expect tab.downloads()[0]
+    .text()
+    .contains("\n\n> Gulls.  \n> Rain.\n> \n> Land.  \n> Home.\n\n### 4.")
 }

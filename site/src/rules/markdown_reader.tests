@@ -2,7 +2,8 @@
 // It knows headings, list items, quotes and backslashes, and refuses anything else that a real
 // reader might act on.
 
-// Each line that isn't empty, as its mark and the text that a reader would show for it.
+// Each line that isn't empty, as its mark and the text that a reader would show for it. A
+// paragraph's mark is ¶.
 pub fn read_markdown(markdown: Str) -> List<Text> {
   var shown = List<Text>()
   lines = markdown.replace("\r", "\n").lines()
@@ -19,7 +20,7 @@ pub fn read_markdown(markdown: Str) -> List<Text> {
         if text != "" and next != "" and next != "> " { expect text.ends_with("  ") }
         shown.push("> {block(text.strip_suffix("  ") else text)}")
       }
-      else => shown.push(block(line))
+      else => shown.push("¶ {block(line)}")
     }
   }
 

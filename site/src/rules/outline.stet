@@ -1,6 +1,7 @@
 // The outline that's exported, as Markdown.
 import ./book { Book }
 import ./pacing { word_count }
+import ./prose { escaped, quoted }
 import ./scene { Lead, Scene, one_line }
 import ./stage { Stage, as_read, position, reading_order }
 import ./wording { signed, words_text }
@@ -104,29 +105,15 @@ fn setup_lines(book: Book, entry: Entry) -> List<Text> {
 }
 
 pub fn markdown(book: Book) -> Text {
-  var text = "# {book.name()}\n\n{as_prose(summary(book))}\n"
+  var text = "# {escaped(book.name())}\n\n{escaped(summary(book))}\n"
   for section in sections(book.board.stages) {
-    text.add("\n## {section.heading}\n")
+    text.add("\n## {escaped(section.heading)}\n")
     for entry in section.entries {
-      text.add("\n### {entry.number}. {entry.scene.name()}\n\n")
-      for line in details(book, entry) { text.add("- {line}\n") }
-      text.add(quoted(entry.scene.notes))
+      text.add("\n### {entry.number}. {escaped(entry.scene.name())}\n\n")
+      for line in details(book, entry) { text.add("- {escaped(line)}\n") }
+      if not entry.scene.notes.is_blank() { text.add("\n{quoted(entry.scene.notes)}") }
     }
   }
 
   text
-}
-
-// A line that starts with one of these could be a heading, or open a block that hides all the rest.
-const block_marks = ascii_set("#`~<>*+-_[")
-
-fn as_prose(line: Str) -> Text {
-  if line.bytes.first() is some(byte) and block_marks.has(byte) { "\\{line}" } else { line }
-}
-
-// Notes are quoted line by line, so that nothing in them can pass for a stage or a scene.
-fn quoted(notes: Str) -> Text {
-  if notes.is_blank() { return "" }
-  lines = notes.trim().replace("\r\n", "\n").replace("\r", "\n").lines().map(line => "> {line}\n")
-  "\n{lines.join("")}"
 }

@@ -52,8 +52,8 @@ test "the outline has each stage and scene in order, and nothing that's set asid
     - Trust: Nora −1, Theo 0
     - Pays off scene 2, “Untitled scene” ⚠ which comes later
 
-    > Rain.
-    > ## Not a stage
+    > Rain.{"  "}
+    > \\#\\# Not a stage
 
     ## Untitled stage
 
@@ -84,8 +84,7 @@ test "whatever is typed, the headings are the board's" (columns: List<List<Text>
     }
   }
 
-  lines = markdown(book).replace("\r", "\n").lines().map(line => copy line)
-  expect lines.filter(line => line.starts_with("#")) == expected
+  expect read_markdown(markdown(book)).filter(line => line.starts_with("#")) == expected
 }
 
 test "each of a scene's setups is named in reading order, with a warning on the later ones" {
@@ -107,15 +106,15 @@ test "nor can the book's title, a stage's name or a lead's pass for a heading" (
   book.board.rename_stage(0, trap)
   book.board.change_scene(1, scene => scene.viewpoint = Lead.first)
 
-  lines = markdown(book).replace("\r", "\n").lines().map(line => copy line)
-  expect lines.filter(line => line.starts_with("#"))
+  expect read_markdown(markdown(book)).filter(line => line.starts_with("#"))
     == ["# {book.name()}", "## {book.board.stages[0].heading()}", "### 1. Scene 1"]
 }
 
 test "a lead's name that starts like Markdown stays a name" {
-  name = each("## Nora", "```", "~~~", "<!--")
+  (name, written) =
+    each(("## Nora", `\#\# Nora`), ("```", "\\`\\`\\`"), ("~~~", `\~\~\~`), ("<!--", `\<!--`))
   book = Book { ..Book.blank(), first: Person { name } }
-  expect markdown(book).lines()[2] == "\\{name} and Lead B · 0 scenes · 0 words"
+  expect markdown(book).lines()[2] == "{written} and Lead B · 0 scenes · 0 words"
 }
 
 test "a note can't add a stage or hide the scenes after it, and a title keeps all its words" {
@@ -159,7 +158,7 @@ fn drawn_book(seed: Int) -> Book {
 
 test "once it's rendered, the Markdown says just what the outline on the screen does" {
   book = drawn_book(each(0..500))
-  var expected: List<Text> = ["# {book.name()}", summary(book)]
+  var expected: List<Text> = ["# {book.name()}", "¶ {summary(book)}"]
   for section in sections(book.board.stages) {
     expected.push("## {section.heading}")
     for entry in section.entries {
