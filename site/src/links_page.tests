@@ -49,3 +49,11 @@ test "a scene with several links names them all, in both directions" {
   open_scene(tab, 5)
   expect tab.texts(css(".sets-up")) == ["Sets up 1. Ball · 3. Voyage · Dream (set aside)"]
 }
+
+test "Escape keeps a name that was typed but not entered" {
+  tab = open_book()
+  open_scene(tab, 1)
+  tab.type("Who else appears", "Aunt Vi")
+  tab.press("escape")
+  expect tab.count(role(:dialog)) == 0 and tab.texts(css(".cast")) == ["With Aunt Vi"]
+}
