@@ -105,3 +105,34 @@ test "Undo goes back 200 steps" {
   expect [tab.value("Name of stage 1"), tab.value("Name of stage 2")] == ["Meeting", "1"]
   expect tab.is_disabled("Undo")
 }
+
+type Exit = escape | enter | done | outside | next_scene
+
+test "what's typed in any field of the editor is kept, however she leaves it" {
+  set_time_limit(3m)
+  field = each("Title", "Words", "Who else appears", "Notes")
+  tab = open_book()
+  open_scene(tab, 1)
+  tab.type(field, "77")
+  match each(Exit.all) {
+    :escape => tab.press("escape")
+    :enter => tab.press_in("Title", "enter")
+    :done => tab.click("Done")
+    :outside => {
+      tab.point_at(css("dialog"), -200.0, 300.0)
+      tab.pointer_down()
+      tab.pointer_up()
+    }
+    :next_scene => tab.click("Next scene")
+  }
+
+  var book = small_book()
+  book.board.change_scene(1, ball => match field {
+    "Title" => ball.title = "77"
+    "Words" => ball.words = 77
+    "Who else appears" => ball.others = ["77"]
+    else => ball.notes = "77"
+  })
+
+  expect saved(tab) == book
+}
