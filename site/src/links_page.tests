@@ -1,5 +1,5 @@
 import test_tabs { css, role }
-import ./page_helpers { open_book, open_scene, tangled_book }
+import ./page_helpers { open_book, open_scene, small_book, tangled_book }
 
 with test_tabs
 
@@ -56,4 +56,15 @@ test "Escape keeps a name that was typed but not entered" {
   tab.type("Who else appears", "Aunt Vi")
   tab.press("escape")
   expect tab.count(role(:dialog)) == 0 and tab.texts(css(".cast")) == ["With Aunt Vi"]
+}
+
+test "it keeps one that's like another scene's too, and the focus goes back to the card" {
+  var book = small_book()
+  book.board.change_scene(2, letter => letter.others = ["Violet"])
+  tab = open_book(book)
+  tab.press_in(css("#scene-1"), "enter")
+  tab.type("Who else appears", "Vi")
+  expect tab.texts(role(:option)).has("Violet")
+  for _ in 0..2 { tab.press("escape") }
+  expect tab.texts(css(".cast")) == ["With Vi", "With Violet"] and tab.is_focused(css("#scene-1"))
 }

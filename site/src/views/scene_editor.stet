@@ -11,7 +11,7 @@ import ./scene_links { CastField, SetupsField }
 pub view SceneEditor() {
   scene = editing.scene else return
 
-  <dialog.Sheet side={:right} class="side-sheet" aria-label="Scene" on.close={editing.close()}>
+  <dialog.Sheet side={:right} class="side-sheet" aria-label="Scene" on.close={leave()}>
     <Heading scene={scene}/>
     <form key={scene.id} on.submit={editing.close()}>
       <label>
@@ -47,12 +47,22 @@ pub view SceneEditor() {
   </dialog.Sheet>
 }
 
+// A name that's half entered is saved when its field loses the focus, which it never would if the
+// sheet went first.
+action leave() {
+  skip if running
+
+  Window.focus("scene-heading")
+  await next_draw()
+  editing.close()
+}
+
 view Heading(scene: Scene) {
   live order = desk.survey.order
   live place = desk.survey.number_of(scene.id)
 
   <header>
-    <h2 tabindex="-1" autofocus>
+    <h2 id="scene-heading" tabindex="-1" autofocus>
       if @place is some(number) { "Scene {number} of {@order.size}" } else { "A scene set aside" }
     </h2>
     if @place is some(number) {
