@@ -104,3 +104,18 @@ test "changes that can't be saved still add up, and can be undone" {
   tab.click("Undo")
   expect titles(tab, "Meeting") == ["Ball", "Letter", "Untitled scene"]
 }
+
+test "the browser asks before it drops changes that couldn't be saved, and only then" {
+  is_saved_later = each(false, true)
+  tab = open_book()
+  tab.set_storage_full(true)
+  move(tab, "Ball", ["down"])
+  tab.click("Dismiss")
+  if is_saved_later {
+    tab.set_storage_full(false)
+    move(tab, "Voyage", ["down"])
+  }
+
+  tab.reload()
+  expect tab.browser_messages().has("Leave site?") == not is_saved_later
+}
