@@ -1,5 +1,6 @@
 // The book that's being worked on. Every change to it comes through here, and is saved at once.
 import browser
+import router
 import storage
 import extra/undo
 import widgets/toasts
@@ -28,6 +29,12 @@ pub live is_unreadable = @saved.is_unreadable
 pub live is_first_visit = @saved.found is none and not @is_unreadable
 pub live can_undo = @history.can_undo()
 pub live can_redo = @history.can_redo()
+
+task guard_unsaved_work {
+  run while @saved.has_failed
+
+  await router.ask_before_leaving("Your latest changes couldn’t be saved. Leave without them?")
+}
 
 // Makes a change as one step of Undo. A run of changes from the same `field` is one step too.
 //
