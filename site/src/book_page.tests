@@ -87,6 +87,16 @@ test "a saved book that can't be read is offered for download" {
   expect tab.downloads()[0].text() == `{"title": "Cut sh`
 }
 
+test "a saved book that can't be read can still be downloaded once another has replaced it" {
+  tab = open_tab("/")
+  tab.store(:unsent, "book", `{"title": "Cut sh`)
+  tab.reload()
+  tab.click("Your book")
+  tab.click("Start a new book")
+  tab.click("Download the book that couldn’t be read")
+  expect tab.downloads()[0].text() == `{"title": "Cut sh`
+}
+
 test "the author is told if a change can't be saved" {
   tab = open_book()
   tab.set_storage_full(true)
