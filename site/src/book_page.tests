@@ -129,3 +129,30 @@ test "the browser asks before it drops changes that couldn't be saved, and only 
   tab.reload()
   expect tab.browser_messages().has("Leave site?") == not is_saved_later
 }
+
+test "whatever is saved over a book that can't be read, and however often, its text is on offer" {
+  set_time_limit(3m)
+  offer = "Download the book that couldn’t be read"
+  tab = open_book()
+  tab.click("Your book")
+  expect not tab.is_visible(offer)
+  tab.click("Done")
+
+  // Each visit finds another text, such as a later version of the page might have left.
+  visits: List<List<Text>> = [
+    ["Your book", "Open the sample", "Done"],
+    ["Add a scene to Meeting", "Delete scene"],
+    ["Options for Meeting", "Move right", "Undo"],
+  ]
+  for visit, steps in visits {
+    text = json.encode(small_book()).replace(`"words":1000`, "\"words\":\"draft {visit}\"")
+    tab.store(:unsent, "book", text)
+    tab.reload()
+    for step in steps { tab.click(step) }
+    tab.reload()
+    tab.click("Your book")
+    tab.click(offer)
+    expect tab.downloads()[visit].text() == text
+    tab.click("Done")
+  }
+}
