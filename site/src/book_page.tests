@@ -140,19 +140,22 @@ test "whatever is saved over a book that can't be read, and however often, its t
 
   // Each visit finds another text, such as a later version of the page might have left.
   visits: List<List<Text>> = [
-    ["Your book", "Open the sample", "Done"],
+    ["Your book", "Start a new book", "Done"],
     ["Add a scene to Meeting", "Delete scene"],
     ["Options for Meeting", "Move right", "Undo"],
   ]
+  var texts = List<Text>()
   for visit, steps in visits {
     text = json.encode(small_book()).replace(`"words":1000`, "\"words\":\"draft {visit}\"")
+    texts.push(text)
     tab.store(:unsent, "book", text)
     tab.reload()
     for step in steps { tab.click(step) }
     tab.reload()
     tab.click("Your book")
+    earlier = tab.downloads().size
     tab.click(offer)
-    expect tab.downloads()[visit].text() == text
+    expect tab.downloads()[earlier..].map(file => file.text()) == texts
     tab.click("Done")
   }
 }

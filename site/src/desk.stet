@@ -115,7 +115,13 @@ pub action offer_undo(news: Text) {
 
 pub fn name_of(id: SceneId) -> Text { @book.board.scene(id)?.name() else "" }
 
-pub fn download_saved_text() {
-  text = Storage.get(:unsent, storage_key) else return
-  Files.download(File([text], "unreadable book.json"))
+// Each saved text that couldn't be read. The slot keeps a copy of any that it saves over.
+pub fn unreadable_texts() -> List<Text> {
+  var keys = Storage.keys(:unsent).filter(key => key.starts_with("{storage_key}.unread")).sorted()
+  if @is_unreadable { keys.push(storage_key) }
+  keys.filter_map(key => Storage.get(:unsent, key))
+}
+
+pub fn download_unreadable() {
+  for text in unreadable_texts() { Files.download(File([text], "unreadable book.json")) }
 }

@@ -70,6 +70,8 @@ view LeadFields(lead: Lead) {
 }
 
 view Backups() {
+  var has_unreadable = not desk.unreadable_texts().is_empty()
+
   <section class="backups">
     <h3>"Keeping it safe"</h3>
     <p>
@@ -96,5 +98,10 @@ view Backups() {
         <Icon name={icons.ship}/>"Open the sample"
       </button>
     </div>
+    if @has_unreadable {
+      <button type="button" on.click={desk.download_unreadable()}>
+        <Icon name={icons.download}/>"Download the book that couldn’t be read"
+      </button>
+    }
   </section>
 }

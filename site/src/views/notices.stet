@@ -5,9 +5,9 @@ pub view Notices(on.start) {
   if desk.is_unreadable {
     <p class="notice trouble" role="alert">
       <span>
-        "The book that’s saved in this browser can’t be read, so this is the sample. Download what was saved before you change anything."
+        "The book that’s saved in this browser can’t be read, so it isn’t the one that’s shown. You can download it now, or later from “Your book”."
       </span>
-      <button class="small" on.click={desk.download_saved_text()}>"Download what was saved"</button>
+      <button class="small" on.click={desk.download_unreadable()}>"Download what was saved"</button>
     </p>
   } else if desk.is_first_visit {
     <p class="notice">
