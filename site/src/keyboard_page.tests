@@ -1,6 +1,7 @@
 // What a mouse can do or find out, the keyboard can too.
 import test_tabs { css, role, wait }
-import ./page_helpers { open_book }
+import ./model { drawn_book }
+import ./page_helpers { open_book, tangled_book }
 
 with test_tabs
 
@@ -22,4 +23,28 @@ test "the keyboard can find out the words behind a share, and a stage's viewpoin
 
   wait(1s)
   expect tab.texts(role(:tooltip)) == [tip]
+}
+
+// A card's marks are for its setups and its notes, which are in its editor. So is a slice's tip.
+test "every tooltip can take the focus, unless the editor says the same" {
+  tab = open_book(tangled_book())
+  expect tab.count(css("[data-tip]")) > 0
+  expect tab.count(css("[data-tip]:not(button, [tabindex='0'], .mark, .slice)")) == 0
+}
+
+test "the editor says where each scene leaves the leads, as the model has it" {
+  set_time_limit(3m)
+  book = drawn_book(each(0..3))
+  tab = open_book(book)
+  for at, scene in model.order(book) + book.board.aside {
+    tab.press_in(css("#scene-{scene.id}"), "enter")
+    if book.board.aside.has(scene) {
+      expect tab.count(css(".standing")) == 0
+    } else {
+      (ann, bo) = model.trust(book, at + 1)
+      expect tab.texts(css(".standing")) == ["This scene leaves Ann at {ann} and Bo at {bo}."]
+    }
+
+    tab.press("escape")
+  }
 }
