@@ -39,7 +39,7 @@ pub view Balance() {
 view Share(name: Str, words: Int, ...div) {
   live share = percent(words, @survey.words)
 
-  <div data-tip={words_text(words)} ...>
+  <div tabindex="0" data-tip={words_text(words)} ...>
     <dt>{name}</dt>
     <dd><span class="track"><i style.width="{@share}%"></i></span>"{@share}%"</dd>
   </div>
@@ -52,7 +52,7 @@ pub view ViewpointBar(scenes: [Scene]) {
     [@told.first, @told.second, @told.others].map(words => percent(words, word_count(scenes)))
   live label = "Viewpoint: {@book.name_of(:first)} {@shares[0]}%, {@book.name_of(:second)} {@shares[1]}%, others {@shares[2]}%"
 
-  <div class="split-bar" role="img" aria-label={@label} data-tip={@label}>
+  <div class="split-bar" role="img" tabindex="0" aria-label={@label} data-tip={@label}>
     <i class="tone-first" style.width="{@shares[0]}%"></i>
     <i class="tone-second" style.width="{@shares[1]}%"></i>
     <i class="tone-other" style.width="{@shares[2]}%"></i>

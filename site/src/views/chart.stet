@@ -144,15 +144,14 @@ view Slices() {
         role="presentation"
         after={@survey.words_before(at)}
         words={scene.words}
-        data-tip={describe(at, scene)}
+        data-tip="{at + 1}. {scene.name()} leaves {trust_after(at + 1)}"
         on.click={editing.open(scene.id)}
       ></Span>
     }
   </div>
 }
 
-fn describe(at: Size, scene: Scene) -> Text {
-  trust =
-    Lead.all.map(lead => "{@book.name_of(lead)} at {signed(@survey.arc_of(lead)[at + 1].trust)}")
-  "{at + 1}. {scene.name()} leaves {trust.join(" and ")}"
+// Where both leads stand at the end of the scene that has this number.
+pub fn trust_after(number: Int) -> Text {
+  Lead.all.map(lead => "{@book.name_of(lead)} at {signed(@survey.arc_of(lead)[number].trust)}").join(" and ")
 }

@@ -7,3 +7,4 @@ textarea { min-height: 4.5rem; }
 .field { display: grid; grid-template-columns: minmax(0, 1fr); gap: 0.35rem; font-weight: 500; }
 .segmented { display: flex; width: 100%; }
 .segmented button { flex: 1; min-width: 0; overflow: hidden; }
+.standing { margin: 0; color: var(--muted-foreground); overflow-wrap: anywhere; }

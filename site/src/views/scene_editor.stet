@@ -6,6 +6,7 @@ import ../desk
 import ../editing
 import ../rules/scene { Lead, Scene, Words }
 import ../rules/wording { signed }
+import ./chart { trust_after }
 import ./scene_links { CastField, SetupsField }
 
 pub view SceneEditor() {
@@ -28,6 +29,9 @@ pub view SceneEditor() {
       <div class="pair">
         for lead in Lead.all { <PartFields scene={scene} lead={lead}/> }
       </div>
+      if desk.survey.number_of(scene.id) is some(number) {
+        <p class="standing">"This scene leaves {trust_after(number)}."</p>
+      }
       <CastField scene={scene}/>
       <SetupsField scene={scene}/>
       <label>
