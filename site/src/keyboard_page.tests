@@ -48,3 +48,19 @@ test "the editor says where each scene leaves the leads, as the model has it" {
     tab.press("escape")
   }
 }
+
+test "the focus goes with a stage that's moved, so the same keys move it again" {
+  (stage, way, order) = each(
+    ("Meeting", "Move right", "Middle Reunion Meeting"),
+    ("Reunion", "Move left", "Reunion Meeting Middle"),
+  )
+  tab = open_book()
+  tab.focus("Options for {stage}")
+  for _ in 0..2 {
+    tab.press("enter")
+    tab.press_in(way, "enter")
+    expect tab.is_focused("Options for {stage}")
+  }
+
+  expect tab.texts(css(".stages div")).join(" ") == order
+}
