@@ -52,12 +52,12 @@ view AddScene(stage: Size?, label: Str) {
 view StageMenu(at: Size, stage: Stage) {
   live is_last = at + 1 == desk.book.board.stages.size
 
-  <Menu class="ghost icon small" aria-label="Options for {stage.heading()}">
+  <Menu id="stage-menu-{at}" class="ghost icon small" aria-label="Options for {stage.heading()}">
     view label() { <Icon name={icons.ellipsis}/> }
-    <MenuItem disabled={at == 0} on.click={desk.change(it => it.board.swap_stages(at - 1))}>
+    <MenuItem disabled={at == 0} on.click={move_stage(at, at - 1)}>
       <Icon name={icons.arrow_left}/>"Move left"
     </MenuItem>
-    <MenuItem disabled={@is_last} on.click={desk.change(it => it.board.swap_stages(at))}>
+    <MenuItem disabled={@is_last} on.click={move_stage(at, at + 1)}>
       <Icon name={icons.arrow_right}/>"Move right"
     </MenuItem>
     <MenuItem on.click={add_stage(at + 1)}>
@@ -71,6 +71,11 @@ view StageMenu(at: Size, stage: Stage) {
 
 pub fn add_stage(at: Size) {
   if desk.change(it => it.board.add_stage(at)) { Window.focus("stage-{at}") }
+}
+
+// Columns are keyed by position, so the focus has to be sent after the stage.
+fn move_stage(at: Size, neighbor: Size) {
+  if desk.change(it => it.board.swap_stages(min(at, neighbor))) { Window.focus("stage-menu-{neighbor}") }
 }
 
 fn remove_stage(at: Size, stage: Stage) {
