@@ -171,3 +171,14 @@ test "once it's rendered, the Markdown says just what the outline on the screen 
 
   expect read_markdown(markdown(book)) == expected
 }
+
+// The claims call `name` and `heading` as the code does, so they wouldn't notice a word that's
+// lost.
+test "the outline has every word of a title or a name, however long" {
+  long = "and then another thing ".repeat(each(1, 10, 500)) + "happens"
+  var book = Book { title: long, first: Person { name: long }, board: board_of([[1]]) }
+  book.board.rename_stage(0, long)
+  book.board.change_scene(1, scene => scene.title = copy long)
+  expect read_markdown(markdown(book))[..4]
+    == ["# {long}", "¶ {long} and Lead B · 1 scene · 2,000 words", "## {long}", "### 1. {long}"]
+}

@@ -85,6 +85,22 @@ pub fn Survey.arc_of(self, lead: Lead) -> [Point] {
 // How many words are read before the scene at this position.
 pub fn Survey.words_before(self, at: Size) -> Int { @first_arc[at].words }
 
+// What the chart and the shares read from a survey belongs to the lead and the scene that they
+// name.
+pub proof fn figures_are_the_leads_own(book: Book, lead: Lead, at: Size) {
+  spec order = as_read(book.board.stages)
+  spec person = if lead == :first { book.first } else { book.second }
+
+  require at <= order.size
+
+  claim if Survey.of(book) returns survey {
+    is_arc(survey.arc_of(lead), order, lead, person.opening_trust)
+      and survey.viewpoints.of(lead)
+        == order.filter(it => it.viewpoint == lead).sum(it => Int(it.words))
+      and survey.words_before(at) == order[..at].sum(it => Int(it.words))
+  }
+}
+
 // Scenes are numbered from 1, and one that's set aside has no number.
 pub fn Survey.number_of(self, id: SceneId) -> Int? {
   claim match result {
