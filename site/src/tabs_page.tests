@@ -196,3 +196,19 @@ test "a slip in the length goes back to the other tab's count, even in the middl
   tab.press("x")
   expect saved(tab) == theirs
 }
+
+test "changes that couldn't be saved and another tab's that were don't erase each other" {
+  tab = open_book()
+  tab.set_storage_full(true)
+  tab.type("Name of stage 1", "Ours")
+  tab.set_storage_full(false)
+  theirs = Book { ..small_book(), title: "Theirs" }
+  tab.store(:unsent, "book", json.encode(theirs))
+  move(tab, "Voyage", ["down"])
+  expect saved(tab) == theirs and tab.has_text(css("body"), "be saved")
+  tab.click("Your book")
+  tab.click("Download a backup")
+  expect json.try_decode<Book>(tab.downloads()[0].text())?.board.stages[0].name == "Ours"
+  tab.reload()
+  expect tab.browser_messages() == ["Leave site?"]
+}
