@@ -59,7 +59,11 @@ pub fn change(make_change: pure fn(edit Book), field: Text? = none) -> ignorable
   true
 }
 
-pub fn change_scene(id: SceneId, make_change: pure fn(edit Scene), field: Text? = none) -> ignorable Bool {
+pub fn change_scene(
+  id: SceneId,
+  make_change: pure fn(edit Scene),
+  field: Text? = none,
+) -> ignorable Bool {
   change(it => it.board.change_scene(id, make_change), field: field.map(name => "{name} of {id}"))
 }
 

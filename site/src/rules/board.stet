@@ -234,7 +234,7 @@ pub fn Board.add(edit self, scene: Scene, stage: Size?) {
   }
 }
 
-// A saved book or a backup may have a link to a scene that has gone. A new scene mustn't inherit it.
+// A saved book may have a link to a scene that has gone. A new scene mustn't inherit it.
 pub fn Board.unused_id(self) -> SceneId {
   claim every scene in @contents() { scene.id != result and not scene.setups.has(result) }
 

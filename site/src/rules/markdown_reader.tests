@@ -31,7 +31,10 @@ pub fn read_markdown(markdown: Str) -> List<Text> {
 fn block(text: Str) -> Text {
   for start in [" ", "\t", "-", "+", "=", ":"] { expect not text.starts_with(start) }
   rest = text[text.bytes.skip(0, ascii_set("0123456789"))..]
-  if rest != text { expect not rest.starts_with(".") and not rest.starts_with(")") }
+  if rest != text {
+    expect not rest.starts_with(".") and not rest.starts_with(")")
+  }
+
   inline(text)
 }
 

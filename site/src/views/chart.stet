@@ -153,5 +153,7 @@ view Slices() {
 
 // Where both leads stand at the end of the scene that has this number.
 pub fn trust_after(number: Int) -> Text {
-  Lead.all.map(lead => "{@book.name_of(lead)} at {signed(@survey.arc_of(lead)[number].trust)}").join(" and ")
+  Lead.all
+    .map(lead => "{@book.name_of(lead)} at {signed(@survey.arc_of(lead)[number].trust)}")
+    .join(" and ")
 }

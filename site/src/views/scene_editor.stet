@@ -116,7 +116,9 @@ view WordsField(scene: Scene) {
 
   fn save() {
     count = @words
-    if not desk.change_scene(scene.id, it => it.words = count, field: "words") { @words = scene.words }
+    if not desk.change_scene(scene.id, it => it.words = count, field: "words") {
+      @words = scene.words
+    }
   }
 
   <label>"Words" <input inputmode="numeric" value={edit @words} on.input={save()}/></label>

@@ -75,7 +75,9 @@ pub fn add_stage(at: Size) {
 
 // Columns are keyed by position, so the focus has to be sent after the stage.
 fn move_stage(at: Size, neighbor: Size) {
-  if desk.change(it => it.board.swap_stages(min(at, neighbor))) { Window.focus("stage-menu-{neighbor}") }
+  if desk.change(it => it.board.swap_stages(min(at, neighbor))) {
+    Window.focus("stage-menu-{neighbor}")
+  }
 }
 
 fn remove_stage(at: Size, stage: Stage) {
