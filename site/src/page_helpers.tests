@@ -80,14 +80,20 @@ pub fn small_book() -> Book {
   }
 }
 
-// The small book with several flags on a card, and on several cards. Gale is set aside too.
+// The small book, with Gale set aside below Dream.
+pub fn book_with_gale() -> Book {
+  var book = small_book()
+  book.board.add(Scene { id: 7, title: "Gale" }, none)
+  book
+}
+
+// That book with several flags on a card, and on several cards.
 //
 //   Ball    pays off Vows, Dream, Voyage, Gale and Kiss, none of which it follows
 //   Voyage  pays off Ball, which it follows, and Vows and Dream, which it doesn't
 //   Dream   pays off Vows and Gale, but is set aside itself
 pub fn tangled_book() -> Book {
-  var book = small_book()
-  book.board.add(Scene { id: 7, title: "Gale" }, none)
+  var book = book_with_gale()
   book.board.change_scene(1, ball => ball.setups = [5, 6, 3, 7, 4])
   book.board.change_scene(3, voyage => voyage.setups = [1, 5, 6])
   book.board.change_scene(6, dream => dream.setups = [5, 7])
