@@ -215,3 +215,17 @@ pub fn verdict(lifted: Scene, before: [Scene], after: [Scene]) -> Text {
   if is_early and is_late { return "Too early and too late" }
   if is_early { "Before its setup" } else if is_late { "After its payoff" } else { "Fits here" }
 }
+
+// The book once the Stage list is on this column, given the book that the editor came to the scene
+// in. What was chosen in between makes no difference.
+pub fn with_stage_chosen(start: Book, scene: Scene, column: Text) -> Book {
+  var columns = start.board.stages + [Stage { name: "Set aside", scenes: start.board.aside }]
+  if columns.any(it => it.name == column and it.scenes.has(scene)) { return start }
+  for edit stage in columns {
+    stage.scenes.retain(it => it != scene)
+    if stage.name == column { stage.scenes.push(scene) }
+  }
+
+  aside = columns.remove(columns.size - 1).scenes
+  Book { ..start, board: Board.of(columns, aside) else panic("an id repeats") }
+}

@@ -1,6 +1,12 @@
 // Looking through the editor's Stage list doesn't cost a scene its row.
+import json
+import random
 import test_tabs { BrowserTab, css, open_tab }
+import ./model { drawn_book }
 import ./page_helpers { book_with_gale, open_book, open_scene, saved, titles }
+import ./rules/board { Place }
+import ./rules/book { Book }
+import ./rules/scene { Scene }
 
 with test_tabs
 
@@ -54,4 +60,71 @@ test "closing the editor forgets the old row" {
   open_scene(tab, 1)
   tab.type("Stage", "Meeting")
   expect titles(tab, "Meeting") == ["Letter", "Ball"]
+}
+
+// What may come between two runs of choices.
+type Interruption = edit_notes | reopen | step_away | other_tab | unheard_tab
+
+test "any run of choices leaves the book as the model does, whatever came before it" {
+  set_time_limit(3m)
+  seed = each(3, 5, 6, 9)  // These books have scenes in several stages.
+  interruption = each(Interruption.all)
+  var dice = random.new(u64(seed * 10 + Int(interruption)))
+  var start = drawn_book(seed)
+
+  // A scene at the foot of its column would get its row back by luck.
+  upper =
+    model.order(start).filter(it => start.board.stages.all(stage => stage.scenes.last() != it))
+  var scene = copy upper[dice.below(upper.size)]
+  tab = open_book(start)
+  open_scene(tab, scene.id)
+  look_through(tab, start, scene, edit dice)
+
+  // The scene is away from its own column, and has to be in the book for the arrows to show.
+  away = start.board.stages.first_where(it => not it.scenes.has(scene)) else panic("only one stage")
+  tab.type("Stage", away.name)
+  moved = model.with_stage_chosen(start, scene, away.name)
+  match interruption {
+    :edit_notes => {
+      tab.type("Notes", "New")
+      scene.notes = "New"
+      start.board.rewrite(scene)
+    }
+    :reopen => {
+      tab.press("escape")
+      open_scene(tab, scene.id)
+      start = moved
+    }
+    :step_away => {
+      steps = ["Previous scene", "Next scene"]
+      for step in if tab.is_enabled(steps[0]) { steps } else { [steps[1], steps[0]] } {
+        tab.click(step)
+      }
+
+      start = moved
+    }
+    :other_tab | :unheard_tab => {
+      start = moved
+      start.board.move(scene.id, Place { stage: start.board.find(scene.id)?.stage, row: 0 })
+      start.title = "Theirs"
+      tab.store(:unsent, "book", json.encode(start), is_heard: interruption == :other_tab)
+      if interruption == :unheard_tab {
+        tab.type("Stage", "Set aside")
+        expect saved(tab) == start
+      }
+    }
+  }
+
+  look_through(tab, start, scene, edit dice)
+}
+
+// Chooses every column twice, in a drawn order, so the scene's own comes up after others.
+fn look_through(tab: BrowserTab, start: Book, scene: Scene, edit dice: random.Rng) {
+  columns = start.board.stages.map(it => it.name) + ["Set aside"]
+  var choices = columns + columns
+  dice.shuffle(edit choices)
+  for column in choices {
+    tab.type("Stage", column)
+    expect saved(tab) == model.with_stage_chosen(start, scene, column)
+  }
 }
