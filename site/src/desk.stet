@@ -17,9 +17,11 @@ var history = undo.History<Book>.new(max_steps: 200)
 // The field that the latest step was typed in, while more typing there would join that step.
 var last_field: Text? = none
 
-// Once another tab has changed the book, an Undo here would erase that tab's work.
+// How many times this tab has found that another has changed the book.
+pub var outside_changes = 0
+
 live saved =
-  storage.slot(storage_key, sample.book(), area: :unsent, on.outside_change: forget_history())
+  storage.slot(storage_key, sample.book(), area: :unsent, on.outside_change: start_afresh())
 
 pub live book = @saved.value
 pub live survey = Survey.of(@book)
@@ -88,7 +90,7 @@ pub fn catch_up() -> ignorable Bool {
   known = copy @book
   @saved.read_again()
   if known == @book { return false }
-  forget_history()
+  start_afresh()
   true
 }
 
@@ -99,7 +101,9 @@ task catch_up_on_return {
   }
 }
 
-fn forget_history() {
+// Once another tab has changed the book, an Undo here would erase that tab's work.
+fn start_afresh() {
+  @outside_changes += 1
   @history.clear()
   end_step()
 }

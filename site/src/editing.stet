@@ -3,9 +3,15 @@ import ./desk
 import ./lifting
 import ./rules/board { Place }
 import ./rules/scene { Lead, Scene, SceneId }
+import ./rules/stage_list { with_choice }
+
+// Where the open scene was before the first choice in its Stage list. That holds until another tab
+// changes the book.
+data Home { place: Place, outside_changes: Int }
 
 var open_id: SceneId? = none
 var pointed_id: SceneId? = none
+var home: Home? = none
 
 // The scene to pick out on the chart.
 pub live current_id: SceneId? = if lifting.lifted is some(lifted) {
@@ -27,7 +33,9 @@ task close_when_gone {
 
 // While a scene is lifted, a click on a card says where to put it.
 pub fn open(id: SceneId) {
-  if lifting.lifted is none { @open_id = id }
+  if lifting.lifted is not none { return }
+  @open_id = id
+  @home = none
 }
 
 pub fn point_at(id: SceneId?) { @pointed_id = id }
@@ -44,8 +52,14 @@ pub fn add_scene(stage: Size?) {
   Window.focus("scene-title")
 }
 
-pub fn send_to_foot_of(id: SceneId, stage: Size?) {
-  desk.change(it => it.board.move(id, Place { stage, row: it.board.all_scenes().size }))
+pub fn choose_stage(id: SceneId, stage: Size?) {
+  place = match @home {
+    some(known) if known.outside_changes == desk.outside_changes => copy known.place
+    else => desk.book.board.find(id) else return
+  }
+
+  @home = Home { place, outside_changes: desk.outside_changes }
+  desk.change(it => it.board = with_choice(it.board, id, stage, place), field: "stage of {id}")
 }
 
 pub fn delete(id: SceneId) {

@@ -62,6 +62,17 @@ test "closing the editor forgets the old row" {
   expect titles(tab, "Meeting") == ["Letter", "Ball"]
 }
 
+test "a scene's row counts a neighbor that was taken back after the editor opened" {
+  tab = open_book()
+  open_scene(tab, 3)
+  tab.click("Delete scene")
+  open_scene(tab, 4)
+  tab.click("Take it back")
+  tab.type("Stage", "Reunion")
+  tab.type("Stage", "Middle")
+  expect titles(tab, "Middle") == ["Voyage", "Kiss"]
+}
+
 // What may come between two runs of choices.
 type Interruption = edit_notes | reopen | step_away | other_tab | unheard_tab
 

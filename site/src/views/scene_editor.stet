@@ -95,7 +95,7 @@ view StageField(scene: Scene) {
 
   <label>
     "Stage"
-    <select value={@stage} on.change={editing.send_to_foot_of(scene.id, value)}>
+    <select value={@stage} on.change={editing.choose_stage(scene.id, value)}>
       for at, choice in desk.book.board.stages key at {
         <option value="{at}">{choice.heading()}</option>
       }
