@@ -1,8 +1,8 @@
 // What a choice in the editor's Stage list does. `home` is where the scene was before the first.
 import ./board { Board, Place }
-import ./lemmas { all_but, scene_added, with_scene }
+import ./lemmas { all_but, scene_added }
 import ./scene { Scene, SceneId }
-import ./stage { as_read, read_earlier, splits_at }
+import ./stage { splits_at }
 
 pub fn with_choice(take board: Board, id: SceneId, stage: Size?, home: Place) -> Board {
   // Only this scene moves.
@@ -26,14 +26,6 @@ pub fn with_choice(take board: Board, id: SceneId, stage: Size?, home: Place) ->
   prove identical(all_but(board.column(stage), id), others) by {
     if lifted is some(scene) { scene_added(others, min(row, others.size), scene) }
     filter_all(others, it => it.id != id)
-  }
-
-  prove every column: Size? {
-    if board.has_column(column) and column != stage {
-      identical(all_but(board.column(column), id), all_but(old board.column(column), id))
-    }
-  } by {
-    filter_all(all_but(old board.column(column), id), it => it.id != id)
   }
 
   board
@@ -62,14 +54,6 @@ pub proof fn looking_changes_nothing(start: Board, home: Place, now: Board, stag
 
   is_only_there(start, home)
   if is_only_moved(now, start, scene) and with_choice(now, scene.id, stage, home) returns next {
-    prove next.has_stages_of(start)
-    prove next.contents().has(scene)
-    prove every column: Size? {
-      if next.has_column(column) {
-        identical(all_but(next.column(column), scene.id), all_but(now.column(column), scene.id))
-      }
-    }
-
     prove is_only_moved(next, start, scene)
     if stage == home.stage {
       prove every column: Size? {
@@ -109,42 +93,9 @@ proof fn is_only_there(board: Board, place: Place) {
   }
 
   if place.stage is some(at) { splits_at(board.stages, at) }
-  prove own.all_distinct(it => it.id)
-  prove identical(own, with_scene(own.without(place.row), place.row, scene))
-  scene_added(own.without(place.row), place.row, scene)
-  filter_all(own.without(place.row), it => it.id != scene.id)
   prove every column: Size? {
     if board.has_column(column) and column != place.stage {
       identical(all_but(board.column(column), scene.id), board.column(column))
     }
-  } by {
-    prove every row, other in board.column(column) { other.id != scene.id } by {
-      ids_differ_at(board, place, Place { stage: column, row })
-    }
-
-    filter_all(board.column(column), it => it.id != scene.id)
   }
-}
-
-spec fn index_of(board: Board, place: Place) -> Int {
-  as_read(board.stages[..place.stage else board.stages.size]).size + place.row
-}
-
-proof fn ids_differ_at(board: Board, one: Place, other: Place) {
-  require board.has_scene_at(one) and board.has_scene_at(other) and one.stage != other.stage
-  claim board.at(one).id != board.at(other).id
-
-  if one.stage is some(at) { splits_at(board.stages, at) }
-  if other.stage is some(at) { splits_at(board.stages, at) }
-  if one.stage is some(left) and other.stage is some(right) {
-    if left < right {
-      read_earlier(board.stages, left, one.row, right, other.row)
-    } else {
-      read_earlier(board.stages, right, other.row, left, one.row)
-    }
-  }
-
-  prove index_of(board, one) != index_of(board, other)
-  prove identical(board.contents()[index_of(board, one)], board.at(one))
-  prove identical(board.contents()[index_of(board, other)], board.at(other))
 }
