@@ -83,6 +83,14 @@ html, body { background: var(--paper); }
   .app:has(.outline) > :not(.outline, :has(.outline)) { display: none; }
 }
 
+/* A question's list has a line for each item. A long one scrolls, between the title and the buttons. */
+[role="alertdialog"] > p {
+  overflow-y: auto;
+  max-height: 50dvh;
+  overflow-wrap: anywhere;
+  white-space: pre-line;
+}
+
 /* The sheets for a scene and for the book. The chart stays clear behind them, to be watched. */
 .side-sheet { width: min(27rem, 100vw); max-width: 100vw; }
 .side-sheet::backdrop { background: rgb(40 20 20 / 8%); backdrop-filter: none; }

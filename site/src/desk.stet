@@ -43,10 +43,7 @@ task guard_unsaved_work {
 // A change is worked out from what's on the screen, such as a stage's position or a field's whole
 // text. So if that's out of date, this shows the saved book instead, and returns false.
 pub fn change(make_change: pure fn(edit Book), field: Text? = none) -> ignorable Bool {
-  if catch_up() {
-    toasts.show("The book had changed in another tab. It’s up to date now, so try that again.")
-    return false
-  }
+  if not check_up_to_date() { return false }
 
   before = @saved.change(it => {
     was = copy it
@@ -59,6 +56,13 @@ pub fn change(make_change: pure fn(edit Book), field: Text? = none) -> ignorable
   end_step()
   @last_field = field
   true
+}
+
+// If the screen was out of date, this catches up, tells the author to try again and returns false.
+pub fn check_up_to_date() -> Bool {
+  if not catch_up() { return true }
+  toasts.show("The book had changed in another tab. It’s up to date now, so try that again.")
+  false
 }
 
 pub fn change_scene(

@@ -1,4 +1,5 @@
 // Which scene is open in the editor or under the pointer, and what the editor's buttons do.
+import widgets/dialog
 import ./desk
 import ./lifting
 import ./rules/board { Place }
@@ -62,9 +63,35 @@ pub fn choose_stage(id: SceneId, stage: Size?) {
   desk.change(it => it.board = with_choice(it.board, id, stage, place), field: "stage of {id}")
 }
 
-pub fn delete(id: SceneId) {
-  name = desk.name_of(id)
-  if not desk.change(it => it.board.delete(id)) { return }
+pub action delete(id: SceneId) {
+  skip if running
+
+  if not desk.check_up_to_date() { return }
+  payoffs = desk.book.board.payoffs_of(id)
+  if not payoffs.is_empty() and not await is_sure(id, payoffs) { return }
+
+  (name, named) = (desk.name_of(id), payoffs.map(payoff => payoff.id))
+  if not desk.change(it => it.board.delete(id, named)) or @scene is not none { return }
   close()
   desk.offer_undo("Deleted “{name}”.")
+}
+
+fn is_sure(id: SceneId, payoffs: [Scene]) -> Bool {
+  warning = if payoffs.size == 1 {
+    "Its payoff will lose its setup:"
+  } else {
+    "Its payoffs will lose their setup:"
+  }
+
+  lines = payoffs.map(payoff => match desk.survey.number_of(payoff.id) {
+    some(number) => "Scene {number}, “{payoff.name()}”"
+    none => "“{payoff.name()}” (set aside)"
+  })
+
+  await dialog.confirm(
+    "Delete “{desk.name_of(id)}”?",
+    detail: "{warning}\n{lines.join("\n")}",
+    accept: "Delete it",
+    is_destructive: true,
+  )
 }

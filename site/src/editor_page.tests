@@ -87,6 +87,7 @@ test "a deleted scene can be taken back, along with its links" {
   tab = open_book()
   open_scene(tab, 4)
   tab.click("Delete scene")
+  tab.click("Delete it")
   expect titles(tab, "Middle") == ["Voyage"] and tab.count(css(".flag")) == 0
   tab.click("Take it back")
   move(tab, "Vows", ["left"])
@@ -97,6 +98,7 @@ test "the offer to take back a deletion goes once something else has changed" {
   tab = open_book()
   open_scene(tab, 4)
   tab.click("Delete scene")
+  tab.click("Delete it")
   expect tab.is_visible("Take it back")
   tab.click("Add a scene to Middle")
   expect not tab.is_visible("Take it back")

@@ -27,12 +27,13 @@ test "deleting a scene takes only its link from a set-aside scene that paid it o
   tab = open_book(book)
   open_scene(tab, 3)
   tab.click("Delete scene")
+  tab.click("Delete it")
   tab.reload()
   dream = saved(tab)?.board.scene(6) else panic("the dream has gone")
   expect dream.setups == [1]
   open_scene(tab, 6)
   expect tab.value("Notes") == book.board.aside[0].notes
-  book.board.delete(3)
+  book.board.delete(3, named: [6])
   expect saved(tab) == book
 }
 

@@ -229,3 +229,31 @@ pub fn with_stage_chosen(start: Book, scene: Scene, column: Text) -> Book {
   aside = columns.remove(columns.size - 1).scenes
   Book { ..start, board: Board.of(columns, aside) else panic("an id repeats") }
 }
+
+// The lines that list a scene's payoffs, in the question before it's deleted.
+pub fn payoff_lines(book: Book, setup: Scene) -> List<Text> {
+  var lines = List<Text>()
+  for at, scene in order(book) + book.board.aside {
+    if scene.id == setup.id or not scene.setups.has(setup.id) { continue }
+    is_in_book = at < order(book).size
+    lines.push(
+      if is_in_book { "Scene {at + 1}, “{scene.title}”" } else { "“{scene.title}” (set aside)" }
+    )
+  }
+
+  lines
+}
+
+pub fn without(book: Book, gone: Scene) -> Book {
+  stages = book.board.stages.map(stage => Stage { ..stage, scenes: left_by(gone, stage.scenes) })
+  Book {
+    ..book,
+    board: Board.of(stages, left_by(gone, book.board.aside)) else panic("an id repeats"),
+  }
+}
+
+fn left_by(gone: Scene, scenes: [Scene]) -> List<Scene> {
+  scenes
+    .filter(it => it.id != gone.id)
+    .map(it => Scene { ..it, setups: it.setups.filter(id => id != gone.id) })
+}

@@ -107,7 +107,10 @@ fn work(tab: BrowserTab, control: Control, meanwhile: fn()) {
     }
     :setups => tab.click("Remove: 2. Letter")
     :notes => tab.press_in("Notes", "x")
-    :delete => tab.click("Delete scene")
+    :delete => {
+      tab.click("Delete scene")
+      if tab.is_visible("Delete it") { tab.click("Delete it") }
+    }
     :lead_name => tab.press_in("Lead A", "x")
     :opening_trust => tab.type("Ann’s opening trust", "9")
     :long_stretch => tab.type("Length of a long stretch", "2500")

@@ -281,11 +281,28 @@ pub fn Board.change_scene(edit self, id: SceneId, make_change: pure fn(edit Scen
   @rewrite(Scene { ..changed(scene, make_change), id })
 }
 
+// The other scenes that pay this one off: in reading order, and then those that are set aside.
+pub fn Board.payoffs_of(self, id: SceneId) -> List<Scene> {
+  claim identical(result, @contents().filter(it => it.id != id and it.setups.has(id)))
+
+  @all_scenes().filter(it => it.id != id and it.setups.has(id))
+}
+
 // Deletes a scene for good. Its payoffs forget it, or a later scene that got its id would become
-// their setup.
-pub fn Board.delete(edit self, id: SceneId) {
+// their setup. Nothing happens unless they're all `named`, which is for those that the author has
+// agreed to.
+pub fn Board.delete(edit self, id: SceneId, named: [SceneId] = []) {
+  // A scene that wasn't named loses nothing, and so never loses a setup.
+  claim every scene in old @contents() {
+    scene.id == id or named.has(scene.id) or @contents().has(scene)
+  }
+
   // Every other scene stays in its column, in order, and loses nothing but that link.
-  claim if old @find(id) is none {
+  spec has_unnamed_payoff = any scene in old @contents() {
+    scene.id != id and scene.setups.has(id) and not named.has(scene.id)
+  }
+
+  claim if old @find(id) is none or has_unnamed_payoff {
     identical(self, old self)
   } else {
     @has_stages_of(old self) and every column: Size? {
@@ -295,8 +312,35 @@ pub fn Board.delete(edit self, id: SceneId) {
     }
   }
 
+  if @payoffs_of(id).any(payoff => not named.has(payoff.id)) { return }
   _ = @take_out(@find(id) else return)
+  spec rest = self
   @unlink(id)
+  prove every scene in rest.contents() { scene.setups.has(id) or @contents().has(scene) } by {
+    if not scene.setups.has(id) { outlasts_unlinking(self, rest, id, scene) }
+  }
+}
+
+proof fn outlasts_unlinking(now: Board, before: Board, setup: SceneId, scene: Scene) {
+  require before.contents().has(scene) and not scene.setups.has(setup)
+  require now.has_stages_of(before) and every column: Size? {
+    if now.has_column(column) {
+      are_unlinked(now.column(column), before.column(column), setup)
+    }
+  }
+
+  claim now.contents().has(scene)
+
+  filter_all(scene.setups, it => it != setup)
+  prove every column: Size? {
+    if before.has_column(column) and before.column(column).has(scene) { now.contents().has(scene) }
+  } by {
+    prove now.column(column).has(scene)
+    column_is_on_board(now, column)
+  }
+
+  prove before.column(none).has(scene)
+    or any at in 0..before.stages.size { before.column(at).has(scene) }
 }
 
 // `now` is `before` with the links to one setup taken out, and no other change.

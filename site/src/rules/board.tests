@@ -49,15 +49,29 @@ test "a deleted scene stops being a setup, even of a scene that's set aside" {
   var board = board_of([[1, 2, 4]], aside: [3])
   board.rewrite(Scene { id: 2, setups: [1, 4] })
   board.rewrite(Scene { id: 3, setups: [4] })
-  board.delete(4)
+  board.delete(4, named: [2, 3])
   expect board.all_scenes() == scenes_of([1]) + [Scene { id: 2, setups: [1] }, Scene { id: 3 }]
 }
 
 test "a deletion leaves all else about the other scenes as it was" {
   var board = board_of([[1, 2], [3]], aside: [4, 5])
   for payoff in [1, 3, 4] { link(edit board, payoff, 2) }
-  board.delete(2)
+  board.delete(2, named: [1, 3, 4])
   expect board == board_of([[1], [3]], aside: [4, 5])
+}
+
+test "a scene's payoffs are listed once each, in reading order, and it isn't one of them" {
+  var board = board_of([[5, 2], [3, 1]], aside: [6, 4])
+  for payoff in [4, 1, 1, 2, 5] { link(edit board, payoff, 2) }
+  expect ids(board.payoffs_of(2)) == [5, 1, 4] and board.payoffs_of(3).is_empty()
+}
+
+test "a scene isn't deleted while one of its payoffs hasn't been named" {
+  var board = board_of([[1, 2]], aside: [3])
+  for payoff in [1, 3] { link(edit board, payoff, 2) }
+  before = copy board
+  board.delete(2, named: [each(1, 3)])
+  expect board == before
 }
 
 test "a change to one scene can't land on another, or bring back one that has gone" {
