@@ -1,7 +1,10 @@
 // Deleting a scene never takes a setup from a payoff that the author wasn't asked about.
-import test_tabs { BrowserTab, css }
+import json
+import test_tabs { BrowserTab, css, open_tab, wait }
 import ./model { drawn_book }
 import ./page_helpers { book_with_gale, move, open_book, open_scene, saved, titles }
+import ./rules/book { Book }
+import ./rules/scene { Scene }
 
 with test_tabs
 
@@ -85,4 +88,94 @@ test "in any book, the question names just the scenes that then lose a setup" {
   }
 
   expect question(tab).is_empty() and saved(tab) == model.without(book, scene)
+}
+
+const again = "The book has changed since you were asked."
+
+// Opens the question about Letter, and then has another tab save, which this one may not hear.
+fn ask_and_then_find(theirs: Book, is_heard: Bool) -> BrowserTab {
+  tab = open_book(book_with_gale())
+  ask_to_delete(tab, 2)
+  tab.store(:unsent, "book", json.encode(theirs), is_heard: is_heard)
+  tab
+}
+
+test "a payoff that another tab adds while the question is open is asked about too" {
+  tab = open_book(book_with_gale())
+  ask_to_delete(tab, 2)
+  make_pay_off(open_tab("/"), 5, "Letter")
+  tab.click("Delete it")
+  expect titles(tab, "Meeting") == ["Ball", "Letter"]
+  expect question(tab)[1]
+    == "{again} Its payoffs will lose their setup: Scene 4, “Kiss” Scene 5, “Vows”"
+  wait(1s)
+  tab.click("Delete it")
+  expect titles(tab, "Meeting") == ["Ball"] and saved(tab)?.board.scene(5)?.setups == [4]
+}
+
+test "any change in another tab has the question asked again, and she can still say no" {
+  var theirs = book_with_gale()
+  theirs.board.change_scene(2, letter => letter.title = "Note")
+  theirs.board.swap_stages(0)
+  tab = ask_and_then_find(theirs, is_heard: each(true, false))
+  tab.click("Delete it")
+  expect question(tab)
+    == ["Delete “Note”?", "{again} Its payoff will lose its setup: Scene 2, “Kiss”"]
+  tab.press("escape")
+  expect question(tab).is_empty() and tab.value("Title") == "Note" and saved(tab) == theirs
+}
+
+test "a double click on the yes doesn't agree to a list that she hasn't read" {
+  var theirs = book_with_gale()
+  theirs.board.change_scene(4, kiss => kiss.setups = [])
+  theirs.board.change_scene(5, vows => vows.setups = [2])
+  tab = ask_and_then_find(theirs, is_heard: true)
+  tab.double_click("Delete it")
+  expect saved(tab) == theirs and question(tab)[1].ends_with(": Scene 5, “Vows”")
+}
+
+test "a yes deletes at once if another tab has taken the payoffs away" {
+  var theirs = book_with_gale()
+  theirs.board.change_scene(4, kiss => kiss.setups = [])
+  if each(false, true) {
+    theirs.board.change_scene(2, letter => letter.title = "Note")
+  } else {
+    theirs.board.change_scene(2, letter => letter.notes = "Cut this?")
+  }
+
+  tab = ask_and_then_find(theirs, is_heard: each(true, false))
+  tab.click("Delete it")
+  theirs.board.delete(2)
+  expect question(tab).is_empty() and saved(tab) == theirs and titles(tab, "Meeting") == ["Ball"]
+}
+
+test "the question goes with the editor when another tab deletes the scene" {
+  var theirs = book_with_gale()
+  theirs.board.delete(2, named: [4])
+  tab = ask_and_then_find(theirs, is_heard: true)
+  expect tab.count(css("dialog")) == 0 and saved(tab) == theirs
+  ask_to_delete(tab, 4)
+  expect question(tab)[0] == "Delete “Kiss”?"
+}
+
+test "nothing is deleted if the scene has gone, even if another has its id now" {
+  var theirs = book_with_gale()
+  theirs.board.delete(2, named: [4])
+  is_replaced = each(false, true)
+  if is_replaced { theirs.board.add(Scene { id: 2, title: "Picnic" }, 0) }
+  tab = ask_and_then_find(theirs, is_heard: is_replaced and each(true, false))
+  tab.click("Delete it")
+  expect tab.count(css("dialog")) == 0 and saved(tab) == theirs
+  expect tab.is_visible("Another tab has removed or replaced “Letter”, so nothing was deleted.")
+}
+
+test "a payoff that's taken back while the question is open is asked about too" {
+  var book = book_with_gale()
+  book.board.change_scene(5, vows => vows.setups = [2])
+  tab = open_book(book)
+  ask_to_delete(tab, 5)
+  ask_to_delete(tab, 2)
+  tab.click("Take it back")
+  tab.click("Delete it")
+  expect saved(tab) == book and question(tab)[1].ends_with("Scene 4, “Kiss” Scene 5, “Vows”")
 }

@@ -1,5 +1,5 @@
 import test_tabs { css }
-import ./page_helpers { move, open_book }
+import ./page_helpers { move, open_book, open_scene }
 import ./rules/book { Book }
 import ./rules/scene { Lead, Part, Scene }
 
@@ -34,4 +34,22 @@ test "a book of 160 scenes can be rearranged and edited" {
   tab.click(css("[data-scene='160']"))
   tab.type("Title", "The very last scene")
   expect tab.texts(css("[data-scene='160'] h3")) == ["159 The very last scene"]
+}
+
+test "the question about a scene with 159 payoffs lists them all, and fits a phone" {
+  set_time_limit(3m)
+  var book = long_book()
+  for id in 2..=160 { book.board.change_scene(id, scene => scene.setups = [1]) }
+  tab = open_book(book)
+  tab.resize(390, 740)
+  open_scene(tab, 1)
+  tab.click("Delete scene")
+  lines = List.filled_by(159, at => "Scene {at + 2}, “Scene {at + 2}”")
+  expect tab.texts(css("[role=alertdialog] > p"))[0].cut_text(": ").1 == lines.join(" ")
+  for box in tab.bounding_boxes(css("[role=alertdialog] :is(h2, button)")) {
+    expect box.y >= 0.0 and box.y + box.height <= 740.0
+  }
+
+  tab.click("Delete it")
+  expect tab.texts(css(".summary")) == ["Lead A and Lead B · 159 scenes · 159,000 words"]
 }
