@@ -11,6 +11,7 @@
   --first: light-dark(#c8426b, #f283a6);
   --second: light-dark(#1c7c8c, #5cc3d2);
   --other: light-dark(#9b8f84, #8d8380);
+  --longest-name: 17em;  /* Room for 16 of the widest letters. */
 }
 
 html, body { background: var(--paper); }
@@ -71,6 +72,14 @@ html, body { background: var(--paper); }
   }
 
   .overview > :first-child { grid-column: auto; }
+}
+
+/* The shares widen to show the leads' names whole. */
+@media (min-width: 1280px) {
+  .overview {
+    grid-template-columns:
+      minmax(0, 1fr) clamp(13rem, 20vw, 22rem) minmax(clamp(12rem, 16vw, 18rem), max-content);
+  }
 }
 
 /* With room enough, the arcs stay in sight and only the board scrolls. */

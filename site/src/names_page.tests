@@ -55,6 +55,7 @@ test "any name of up to 16 letters is whole, and no name crowds out a label or a
     ("I", "Æmilia Wyndhamby"),
     ("Wilhelmina", "Lord Ashcombe"),
     ("The Dowager Duchess of Wyndham and Ashcombe-under-Lyme", "Bo"),
+    ("The Dowager Duchess of Wyndham and Ashcombe", "WWWWWWWWWWWWWWWW"),
   )
 
   // The small book's lowest trust label is at the very foot of the chart.
@@ -65,9 +66,11 @@ test "any name of up to 16 letters is whole, and no name crowds out a label or a
     tab.resize(width, height)
     expect_clear(tab, ".chart", ".lane-name")
     expect_clear(tab, ".balance", "dt")
+    (chart, axis) = (tab.bounding_box(css(".chart")), tab.bounding_box(css(".axis")))
+    expect axis.y + axis.height < chart.y + chart.height
     expect not tab.overflows_horizontally(css("html, .chart, .balance, .balance dd"))
     expect tab.bounding_boxes(css(".track")).all(bar => bar.width >= 20.0)
-    expect tab.bounding_box(css(".plot")).width > tab.bounding_box(css(".chart")).width / 2.0
+    expect tab.bounding_box(css(".plot")).width > chart.width / 2.0
     if first.char_count() > 16 or width == 1024 { continue }
     expect not tab.overflows_horizontally(css(".balance dt"))
     if width >= 1280 { expect not tab.overflows_horizontally(css(".lane-name")) }

@@ -12,14 +12,27 @@ h3 {
 dl {
   display: grid;
   flex: 1;
-  grid-template-columns: minmax(0, 1fr);
+  grid-template-columns: minmax(3.7rem, max-content) minmax(3.7rem, 1fr);
   align-content: space-around;
-  gap: 0.2rem;
+  gap: 0.2rem 0.3rem;
   margin: 0;
 }
 
-dl > div { display: grid; grid-template-columns: 3.7rem 1fr; align-items: center; gap: 0.3rem; }
-dt { overflow: hidden; color: var(--foreground); text-overflow: ellipsis; white-space: nowrap; }
+dl > div {
+  display: grid;
+  grid-column: span 2;
+  grid-template-columns: subgrid;
+  align-items: center;
+  gap: 0.3rem;
+}
+
+dt {
+  overflow: hidden;
+  max-width: var(--longest-name);
+  color: var(--foreground);
+  text-overflow: ellipsis;
+  white-space: nowrap;
+}
 
 dd {
   display: grid;
@@ -28,6 +41,11 @@ dd {
   margin: 0;
   font-variant-numeric: tabular-nums;
   text-align: end;
+}
+
+/* Where the panel can widen for a name, it does so before a bar gets shorter than this. */
+@media (min-width: 1280px) {
+  .track { min-width: 4rem; }
 }
 
 .track, .split-bar {

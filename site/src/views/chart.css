@@ -49,19 +49,21 @@ header {
 
 .present { opacity: 0.3; }
 
-/* Each row of the frame spans the whole book, and places its boxes by percentages. */
+/* Each row of the frame spans the whole book, and places its boxes by percentages. The column
+   before them is as wide as the lanes' names. */
 .frame {
   position: relative;
   display: grid;
   flex: 1;
-  grid-template-rows: 1.15rem minmax(6.5rem, 1fr) 0.7rem 0.7rem 1rem;
-  gap: 3px;
-  margin: 0 0.6rem 0 2.7rem;
+  grid-template-columns: minmax(2.3rem, max-content) minmax(0, 1fr);
+  grid-template-rows: 1.15rem minmax(5rem, 1fr) 0.7rem 0.7rem 1rem;
+  gap: 3px 0.4rem;
+  margin-right: 0.6rem;
   color: var(--muted-foreground);
   font-size: 0.7rem;
 }
 
-.frame > div { position: relative; }
+.frame > div { position: relative; grid-column: 2; }
 .frame > div > * { position: absolute; }
 
 .frame > div > div:not(.level) {
@@ -95,8 +97,10 @@ header {
 
 .level { width: 100%; border-top: 1px solid var(--border); }
 .level.zero { border-color: var(--input); }
-.level span, .lane-name { position: absolute; right: calc(100% + 0.4rem); line-height: 0.7rem; }
-.level span { top: -0.35rem; }
+.level span { position: absolute; top: -0.35rem; right: calc(100% + 0.4rem); line-height: 0.7rem; }
+
+/* The lowest level's label may hang this far below the plot. */
+.plot { margin-bottom: 0.35rem; }
 
 svg { width: 100%; height: 100%; overflow: visible; }
 .wash { fill: var(--tone); opacity: 0.07; }
@@ -114,11 +118,19 @@ svg { width: 100%; height: 100%; overflow: visible; }
 .crowded .dot { display: none; }
 
 .lane-name {
+  grid-column: 1;
+  justify-self: end;
   max-width: 2.9rem;
+  margin-left: -0.6rem;
   overflow-x: clip;
   color: var(--tone-ink);
+  line-height: 0.7rem;
   text-overflow: ellipsis;
   white-space: nowrap;
+}
+
+@media (min-width: 1280px) {
+  .lane-name { max-width: var(--longest-name); margin-left: 0; }
 }
 
 .lane div { border-right: 1px solid var(--card); border-radius: 2px; background: var(--tone); }

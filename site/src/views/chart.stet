@@ -120,8 +120,8 @@ view Arcs() {
 
 // A strip that's solid where the lead has the viewpoint, and pale where they only appear.
 view Lane(lead: Lead) {
+  <span class="lane-name tone-{lead.name}">{@book.name_of(lead)}</span>
   <div class="lane tone-{lead.name}">
-    <span class="lane-name">{@book.name_of(lead)}</span>
     for at, scene in @survey.order {
       if scene.has(lead) {
         <Span
