@@ -331,12 +331,8 @@ proof fn outlasts_unlinking(now: Board, before: Board, setup: SceneId, scene: Sc
 
   claim now.contents().has(scene)
 
-  filter_all(scene.setups, it => it != setup)
   prove every column: Size? {
     if before.has_column(column) and before.column(column).has(scene) { now.contents().has(scene) }
-  } by {
-    prove now.column(column).has(scene)
-    column_is_on_board(now, column)
   }
 
   prove before.column(none).has(scene)
