@@ -234,6 +234,11 @@ pub fn Board.add(edit self, scene: Scene, stage: Size?) {
   }
 }
 
+// Adds a scene with `place.row` others above it.
+pub fn Board.insert(edit self, scene: Scene, place: Place) {
+  if @find(scene.id) is none and @has_gap(place) { @put(scene, place) }
+}
+
 // A saved book may have a link to a scene that has gone. A new scene mustn't inherit it.
 pub fn Board.unused_id(self) -> SceneId {
   claim every scene in @contents() { scene.id != result and not scene.setups.has(result) }

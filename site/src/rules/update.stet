@@ -1,0 +1,72 @@
+// What one row of a pasted list does to its scene.
+import ./scene { Lead, Part, Scene, SceneId, Shift, Words }
+
+pub type Teller = lead(Lead) | someone_else
+
+pub data Cast { leads: List<Lead>, others: List<Text> }
+
+// Each field's default is for a blank cell, and changes nothing.
+pub data Update {
+  words: Words? = none,
+  teller: Teller? = none,
+  cast: Cast? = none,
+  first_shift: Shift? = none,
+  second_shift: Shift? = none,
+  setups: List<SceneId> = [],
+  notes: Text = "",
+}
+
+pub fn updated(scene: Scene, update: Update) -> Scene {
+  viewpoint: Lead? = match update.teller {
+    some(:lead(lead)) => lead
+    some(:someone_else) => none
+    none => scene.viewpoint
+  }
+
+  Scene {
+    ..scene,
+    words: update.words else scene.words,
+    viewpoint,
+    first: Part {
+      appears: appears(scene, :first, viewpoint, update.cast),
+      shift: update.first_shift else scene.first.shift,
+    },
+    second: Part {
+      appears: appears(scene, :second, viewpoint, update.cast),
+      shift: update.second_shift else scene.second.shift,
+    },
+    others: if update.cast is some(cast) { cast.others } else { scene.others },
+    setups: with_links(scene.setups, update.setups),
+    notes: with_notes(scene.notes, update.notes),
+  }
+}
+
+// A lead who keeps the viewpoint is present either way. Changing what's saved about that would be
+// a change that no preview could show.
+fn appears(scene: Scene, lead: Lead, viewpoint: Lead?, cast: Cast?) -> Bool {
+  listed = cast else return scene.part(lead).appears
+  if viewpoint != lead { return listed.leads.has(lead) }
+  scene.viewpoint != lead or scene.part(lead).appears
+}
+
+fn with_links(own: [SceneId], listed: [SceneId]) -> List<SceneId> {
+  var setups: List<SceneId> = own
+  for setup in listed {
+    if not setups.has(setup) { setups.push(setup) }
+  }
+
+  setups
+}
+
+fn with_notes(own: Str, listed: Str) -> Text {
+  if own.contains(listed) { return own }
+  gap = if own.is_blank() or own.ends_with("\n\n") {
+    ""
+  } else if own.ends_with("\n") {
+    "\n"
+  } else {
+    "\n\n"
+  }
+
+  "{own}{gap}{listed}"
+}
