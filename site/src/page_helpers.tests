@@ -142,3 +142,6 @@ pub fn open_scene(tab: BrowserTab, id: Int) { tab.click(css("[data-scene='{id}']
 pub fn card(tab: BrowserTab, id: Int) -> List<Text> {
   tab.texts(css("[data-scene='{id}'] :is(.facts, .part)"))
 }
+
+// A scene list, in whose lines | stands for a tab.
+pub fn tabbed(lines: [Str]) -> Text { lines.join("\n").replace("|", "\t") }

@@ -240,11 +240,12 @@ pub fn Board.insert(edit self, scene: Scene, place: Place) {
 }
 
 // A saved book may have a link to a scene that has gone. A new scene mustn't inherit it.
-pub fn Board.unused_id(self) -> SceneId {
+pub fn Board.unused_id(self, above: SceneId = 0) -> SceneId {
   claim every scene in @contents() { scene.id != result and not scene.setups.has(result) }
+  claim result > above
 
   scenes = @all_scenes()
-  var id = scenes.size + 1
+  var id = max(scenes.size, above) + 1
   while scenes.any(scene => scene.id == id or scene.setups.has(id)) { id += 1 }
   id
 }
