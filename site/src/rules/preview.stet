@@ -1,0 +1,90 @@
+// What a pasted list would do. That's found by comparing the book with the very one that "Apply"
+// will put in its place.
+import ./board { Board }
+import ./book { Book }
+import ./headings { Heading }
+import ./merge { merged }
+import ./scene { Scene }
+import ./scene_list { SceneList }
+import ./setups { Flag, early_payoffs, stranded_payoffs }
+import ./stage { reading_order }
+
+// One field of a scene that the book already has.
+pub data Change { heading: Heading, before: Scene, after: Scene }
+
+pub type Preview {
+  pub readonly list: SceneList,
+  pub readonly before: Book,
+  pub readonly after: Book,
+}
+
+pub fn Preview.of(list: SceneList, book: Book) -> Preview {
+  Preview { list, before: book, after: Book { ..book, board: merged(book.board, list.rows) } }
+}
+
+// Nothing happens to any book but the one that was previewed.
+pub fn Preview.apply(self, edit book: Book) {
+  if book == @before { book = @after }
+}
+
+pub fn Preview.changes_nothing(self) -> Bool { @after == @before }
+
+// Their positions on the new board. A stage is only made under a name that none had.
+pub fn Preview.new_stages(self) -> List<Size> {
+  var positions = List<Size>()
+  for at, stage in @after.board.stages {
+    if not @before.board.stages.any(it => it.name == stage.name) { positions.push(at) }
+  }
+
+  positions
+}
+
+pub fn Preview.new_scenes(self) -> List<Scene> {
+  @after.board.all_scenes().filter(scene => @before.board.find(scene.id) is none)
+}
+
+pub fn Preview.changes(self) -> List<Change> {
+  var changes = List<Change>()
+  for after in @after.board.all_scenes() {
+    before = @before.board.scene(after.id) else continue
+    for heading in Heading.all {
+      if differs(before, after, heading) { changes.push(Change { heading, before, after }) }
+    }
+  }
+
+  changes
+}
+
+fn differs(before: Scene, after: Scene, heading: Heading) -> Bool {
+  match heading {
+    :title | :stage => false
+    :words => before.words != after.words
+    :viewpoint => before.viewpoint != after.viewpoint
+    :appears => before.has(:first) != after.has(:first)
+      or before.has(:second) != after.has(:second)
+      or before.others != after.others
+    :first_trust => before.first.shift != after.first.shift
+    :second_trust => before.second.shift != after.second.shift
+    :pays_off => before.setups != after.setups
+    :notes => before.notes != after.notes
+  }
+}
+
+// The scenes that have no row of their own.
+pub fn Preview.unmentioned(self) -> List<Scene> {
+  @before.board.all_scenes().filter(scene => not @list.rows.any(row => row.id == scene.id))
+}
+
+pub fn Preview.new_early_payoffs(self) -> List<Flag> {
+  known = early_payoffs(reading_order(@before.board.stages))
+  early_payoffs(reading_order(@after.board.stages)).filter(flag => not known.has(flag))
+}
+
+pub fn Preview.new_stranded_payoffs(self) -> List<Flag> {
+  known = stranded(@before.board)
+  stranded(@after.board).filter(flag => not known.has(flag))
+}
+
+fn stranded(board: Board) -> List<Flag> {
+  stranded_payoffs(reading_order(board.stages), board.aside)
+}
