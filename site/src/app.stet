@@ -15,6 +15,7 @@ import ./views/findings { Findings }
 import ./views/help { Help }
 import ./views/notices { Notices }
 import ./views/outline_dialog { OutlineDialog }
+import ./views/paste_dialog { PasteDialog }
 import ./views/scene_editor { SceneEditor }
 import ./views/toolbar { Toolbar }
 
@@ -42,6 +43,7 @@ view Dialogs() {
   match commands.open_dialog {
     some(:outline) => <OutlineDialog on.close={commands.close_dialog()}/>
     some(:book) => <BookSheet on.close={commands.close_dialog()}/>
+    some(:paste) => <PasteDialog on.close={commands.close_dialog()}/>
     some(:help) => <Help on.close={commands.close_dialog()}/>
     none => {}
   }

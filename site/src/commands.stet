@@ -2,7 +2,7 @@
 import widgets/shortcuts
 import ./desk
 
-pub type Dialog = outline | book | help
+pub type Dialog = outline | book | paste | help
 pub type Action = undo | redo | show(Dialog)
 
 pub var open_dialog: Dialog? = none

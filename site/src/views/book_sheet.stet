@@ -3,6 +3,7 @@ import icons { Icon }
 import uploads
 import widgets/dialog
 import ../backups
+import ../commands
 import ../desk
 import ../rules/book { Book }
 import ../rules/scene { Lead }
@@ -36,6 +37,9 @@ pub view BookSheet(on.close) {
           on.input={desk.change(it => it.long_stretch = value, field: "long stretch")}
         />
       </div>
+      <button type="button" on.click={commands.run(:show(:paste))}>
+        <Icon name={icons.clipboard_paste}/>"Paste a scene list"
+      </button>
       <Backups/>
       <footer><button class="primary">"Done"</button></footer>
     </form>

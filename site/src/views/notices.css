@@ -1,4 +1,4 @@
-.notice {
+.notice, .offer {
   display: flex;
   flex-wrap: wrap;
   align-items: center;
