@@ -1,6 +1,6 @@
 // "Paste a scene list", from the box to the board.
 import test_tabs { BrowserTab, css, open_tab, role }
-import ./page_helpers { open_book, open_scene, saved, small_book, tabbed, titles }
+import ./page_helpers { card, open_book, open_scene, saved, small_book, tabbed, titles }
 import ./rules/book { Book }
 
 with test_tabs
@@ -13,6 +13,15 @@ fn paste(tab: BrowserTab, lines: [Str]) {
 }
 
 fn totals(tab: BrowserTab) -> List<Text> { tab.texts(css(".totals dd")) }
+
+fn lines_of(tab: BrowserTab, section: Str) -> List<Text> { tab.texts(css(".{section} li")) }
+
+// A table's rows, with | between their cells.
+fn rows_of(tab: BrowserTab, section: Str) -> List<Text> {
+  cells = tab.texts(css(".{section} tbody .text"))
+  if cells.is_empty() { return [] }
+  cells.chunks(tab.count(css(".{section} thead th"))).map(row => row.join("|"))
+}
 
 fn obstacle(tab: BrowserTab) -> Text {
   if tab.is_enabled("Apply") { "none" } else { tab.texts(css("#paste-obstacle"))[0] }
@@ -97,4 +106,142 @@ test "a title that two scenes have only blocks a list that uses it" {
   expect tab.texts(css(".summary")) == ["Ann and Bo · 5 scenes · 10,100 words"]
   tab.click("Undo")
   expect saved(tab)?.board.scene(5)?.words == 2500 and titles(tab, "Meeting") == ["Ball", "Ball"]
+}
+
+test "a list fills a new book, and one Undo empties it" {
+  tab = open_tab("/")
+  tab.click("Start your own book")
+  tab.type("Lead A", "Ann")
+  tab.type("Lead B", "Bo")
+  tab.click("Done")
+  blank = saved(tab)
+  paste(tab, [
+    "Stage|Title|Words|Viewpoint|Appears|Ann trust|Bo trust|Pays off|Status",
+    "Meeting|Ball|1,000|Ann|Ann, Bo|+2|-1||done",
+    "|Letter|2000|ann|Mags",
+    "Courtship|Kiss|1500|Mags|Ann, Bo|3|4|Letter; Vows",
+    "Reunion|Vows|2500|Bo||−1|2",
+    "Set aside|Dream|9000",
+  ])
+
+  expect tab.texts(css(".new-scenes thead th")).join("|")
+    == "Scene|Where it goes|Words|Viewpoint|Appears|Ann trust|Bo trust|Pays off|Notes"
+  expect rows_of(tab, "new-scenes") == [
+    "1. Ball|Meeting, at the top|1,000|Ann|Ann, Bo|+2|−1|—|—",
+    "2. Letter|Meeting, after “Ball”|2,000|Ann|Ann, Mags|0|0|—|—",
+    "3. Kiss|Courtship, at the top|1,500|Someone else|Ann, Bo|+3|+4|Letter; Vows|—",
+    "4. Vows|Reunion, at the top|2,500|Bo|Ann, Bo|−1|+2|—|—",
+    "Dream (set aside)|Set aside, at the top|9,000|Someone else|Ann, Bo|0|0|—|—",
+  ]
+
+  expect lines_of(tab, "new-stages") == ["“Courtship” will be stage 2, just right of “Meeting”."]
+  expect lines_of(tab, "remarks") == [
+    "The heading “Status” is ignored.",
+    "“Mags” isn’t a lead, so that viewpoint is someone else’s.",
+  ]
+
+  expect lines_of(tab, "new-flags") == ["“Kiss” will come before its setup, “Vows”."]
+  expect totals(tab) == ["0 scenes · 0 words", "4 scenes · 7,000 words"] and saved(tab) == blank
+  tab.click("Apply")
+  expect saved(tab)?.board.stages.map(stage => stage.name).join("|")
+    == "Meeting|Courtship|Growing close|Rupture|Reunion"
+  expect tab.texts(css(".scene h3")) == ["1 Ball", "2 Letter", "3 Kiss", "4 Vows", "Dream"]
+  expect tab.texts(css(".summary")) == ["Ann and Bo · 4 scenes · 7,000 words"]
+  expect card(tab, 2)[1..] == ["Ann", "Bo (absent)"] and tab.texts(css(".cast")) == ["With Mags"]
+  expect tab.texts(css(".balance dl > div"))[..3] == ["Ann 43%", "Bo 36%", "Others 21%"]
+  expect tab.texts(css(".legend li"))[..2] == ["Ann 0 to +4", "Bo 0 to +5"]
+  tab.click("Undo")
+  expect saved(tab) == blank and tab.count(css(".stage:not(.aside)")) == 4
+}
+
+test "new word counts change nothing else, and nothing at all the second time" {
+  lines = ["words|TITLE", "3,000|vows", "1200|  BALL", "8000|Dream", "|Kiss"]
+  tab = open_book()
+  paste(tab, lines)
+  expect rows_of(tab, "changes") == [
+    "1. Ball|Words|1,000|1,200",
+    "5. Vows|Words|2,500|3,000",
+    "Dream (set aside)|Words|9,000|8,000",
+  ]
+
+  expect totals(tab) == ["5 scenes · 10,000 words", "5 scenes · 10,700 words"]
+  expect lines_of(tab, "unmentioned") == ["2. Letter", "3. Voyage"]
+  tab.click("Apply")
+  var expected = small_book()
+  expected.board.change_scene(1, ball => ball.words = 1200)
+  expected.board.change_scene(5, vows => vows.words = 3000)
+  expected.board.change_scene(6, dream => dream.words = 8000)
+  expect saved(tab) == expected
+  paste(tab, lines)
+  expect obstacle(tab) == "Nothing would change." and rows_of(tab, "changes").is_empty()
+}
+
+test "Stage only places new scenes" {
+  tab = open_book()
+  paste(tab, [
+    "Stage|Title|Words", "Reunion|Voyage", "|Storm|800", "Meeting|Picnic|500", "Epilogue|Letter",
+  ])
+  expect tab.texts(css(".new-scenes td:nth-child(2) .text"))
+    == ["Meeting, after “Letter”", "Middle, after “Voyage”"]
+  expect lines_of(tab, "new-stages").is_empty()
+  tab.click("Apply")
+  expect titles(tab, "Meeting") == ["Ball", "Letter", "Picnic"]
+  expect titles(tab, "Middle") == ["Voyage", "Storm", "Kiss"]
+  expect tab.count(css(".stage:not(.aside)")) == 3
+  expect tab.texts(css(".summary")) == ["Ann and Bo · 7 scenes · 11,300 words"]
+}
+
+test "notes are added below a scene's own, with their quotes and line breaks" {
+  lines = [
+    "Title|Notes",
+    `Dream|"Keep the ""moon"" line.`,
+    `Cut the rest."`,
+    "Voyage|Gulls.",
+    `"No," she said|A quarrel.`,
+  ]
+
+  tab = open_book()
+  paste(tab, lines)
+  expect rows_of(tab, "changes")
+    == [`Dream (set aside)|Notes|Too strange?|Too strange? Keep the "moon" line. Cut the rest.`]
+  tab.click("Apply")
+  board = saved(tab)?.board else panic("the book was saved")
+  expect board.scene(6)?.notes == "Too strange?\n\nKeep the \"moon\" line.\nCut the rest."
+  expect board.scene(3) == small_book().board.scene(3)
+  expect titles(tab, "Middle") == ["Voyage", `"No," she said`, "Kiss"]
+  expect board.scene(7)?.words == 0 and board.scene(7)?.notes == "A quarrel."
+  paste(tab, lines)
+  expect obstacle(tab) == "Nothing would change."
+}
+
+test "links are added, and the flags that they raise don't block the list" {
+  tab = open_book()
+  paste(tab, ["Title|Pays off", "Ball|kiss; Dream", "Vows|Ball"])
+  expect lines_of(tab, "new-flags") == [
+    "“Ball” will come before its setup, “Kiss”.",
+    "“Ball” will pay off “Dream”, which is set aside.",
+  ]
+
+  expect rows_of(tab, "changes")
+    == ["1. Ball|Pays off|—|Kiss; Dream", "5. Vows|Pays off|Kiss|Kiss; Ball"]
+  tab.click("Apply")
+  expect tab.texts(css("[data-scene='1'] .flag"))
+    == ["Before its setup, “Kiss”", "Its setup, “Dream”, is set aside"]
+  expect tab.texts(css(".findings .unready")) == [
+    "Payoff before its setup “Ball” needs “Kiss” first.",
+    "Setup is set aside “Ball” needs “Dream”.",
+  ]
+
+  expect saved(tab)?.board.scene(5)?.setups == [4, 1]
+}
+
+test "the viewpoint, who appears and each lead's trust are shown old and new" {
+  tab = open_book()
+  paste(tab, ["Title|Viewpoint|Appears|Ann trust|Bo trust", "Kiss|Bo|Vi|0|-5"])
+  expect rows_of(tab, "changes") == [
+    "4. Kiss|Viewpoint|Someone else|Bo",
+    "4. Kiss|Appears|Ann, Bo|Bo, Vi",
+    "4. Kiss|Ann trust|+3|0",
+    "4. Kiss|Bo trust|+4|−5",
+  ]
 }

@@ -16,7 +16,7 @@ h3 { margin: 1.2rem 0 0.4rem; outline: none; font: 600 1.15rem var(--font-headin
 .box { display: grid; grid-template: auto 1fr auto / minmax(0, 1fr); gap: 0.4rem; }
 .box button { justify-self: start; }
 textarea, pre { font: 0.8rem/1.5 var(--font-mono, monospace); tab-size: 10; white-space: pre; }
-textarea { min-height: 9rem; max-height: none; field-sizing: fixed; resize: none; }
+textarea { min-height: 9rem; max-height: none; field-sizing: fixed; resize: none; text-overflow: clip; }
 
 .guide { display: grid; gap: 0.5rem; color: var(--muted-foreground); font-size: 0.85rem; }
 .guide p, dl, dd, pre { margin: 0; }

@@ -34,7 +34,12 @@ pub view PasteDialog(on.close) {
   }
 
   // A stray click outside mustn't throw her text away, so this isn't a plain Dialog.
-  <dialog.AlertDialog class="paste" role="dialog" aria-label="Paste a scene list" on.close={on.close()}>
+  <dialog.AlertDialog
+    class="paste"
+    role="dialog"
+    aria-label="Paste a scene list"
+    on.close={on.close()}
+  >
     <h2>"Paste a scene list"</h2>
     <div class="scroller">
       <div class="entry">
