@@ -12,8 +12,10 @@ pub fn outcome_of(text: Str, book: Book) -> Outcome {
   :preview(Preview.of(list, book))
 }
 
-pub fn apply(shown: Preview) {
-  if not desk.change(it => shown.apply(edit it)) or desk.book != shown.after { return }
+// Returns false, and changes nothing, if the book is no longer the one that was previewed.
+pub fn apply(shown: Preview) -> Bool {
+  if not desk.change(it => shown.apply(edit it)) or desk.book != shown.after { return false }
   commands.close_dialog()
   desk.offer_undo("Applied your scene list.")
+  true
 }

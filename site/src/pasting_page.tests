@@ -1,5 +1,6 @@
 // "Paste a scene list", from the box to the board.
-import test_tabs { BrowserTab, css, open_tab, role }
+import json
+import test_tabs { BrowserTab, css, open_tab, role, wait }
 import ./page_helpers { card, open_book, open_scene, saved, small_book, tabbed, titles }
 import ./rules/book { Book }
 
@@ -24,7 +25,7 @@ fn rows_of(tab: BrowserTab, section: Str) -> List<Text> {
 }
 
 fn obstacle(tab: BrowserTab) -> Text {
-  if tab.is_enabled("Apply") { "none" } else { tab.texts(css("#paste-obstacle"))[0] }
+  if tab.is_enabled("Apply") { "none" } else { tab.texts(css("#paste-status"))[0] }
 }
 
 test "a board with no scenes offers a paste, and the box has the headings and an example" {
@@ -244,4 +245,82 @@ test "the viewpoint, who appears and each lead's trust are shown old and new" {
     "4. Kiss|Ann trust|+3|0",
     "4. Kiss|Bo trust|+4|−5",
   ]
+}
+
+const afresh = "The book has changed, so this preview is a fresh one."
+
+fn with_ball_as_dance() -> Book {
+  var book = small_book()
+  book.board.change_scene(1, ball => ball.title = "Dance")
+  book
+}
+
+test "nothing is applied until the preview has caught up with another tab" {
+  set_time_limit(2m)
+  tab = open_book()
+  paste(tab, ["Title|Words", "Ball|1200"])
+  expect rows_of(tab, "changes") == ["1. Ball|Words|1,000|1,200"]
+  if each(true, false) {
+    other = open_tab("/")
+    open_scene(other, 1)
+    other.type("Title", "Dance")
+  } else {
+    tab.store(:unsent, "book", json.encode(with_ball_as_dance()), is_heard: false)
+    tab.click("Apply")
+    expect tab.is_focused(css("#paste-outcome"))
+  }
+
+  expect saved(tab) == with_ball_as_dance() and rows_of(tab, "changes").is_empty()
+  expect rows_of(tab, "new-scenes")
+    == ["3. Ball|Meeting, after “Letter”|1,200|Someone else|Ann, Bo|0|0|—|—"]
+  wait(2s)
+  expect tab.is_visible(afresh)
+  tab.click("Apply")
+  expect titles(tab, "Meeting") == ["Dance", "Letter", "Ball"]
+  expect tab.texts(css(".summary")) == ["Ann and Bo · 6 scenes · 11,200 words"]
+  tab.click("Undo")
+  expect saved(tab) == with_ball_as_dance()
+}
+
+test "a click that was meant for the old preview doesn't apply the new one" {
+  tab = open_book()
+  paste(tab, ["Title|Words", "Ball|1200"])
+  is_heard = each(true, false)
+  tab.store(:unsent, "book", json.encode(with_ball_as_dance()), is_heard: is_heard)
+  if not is_heard { tab.double_click("Apply") }
+  expect obstacle(tab) == afresh and saved(tab) == with_ball_as_dance()
+}
+
+test "another tab's change can give the list a mistake, or leave it nothing to do" {
+  tab = open_book()
+  paste(tab, ["Title|Words", "Ball|1200"])
+  var theirs = small_book()
+  theirs.board.change_scene(2, letter => letter.title = "Ball")
+  tab.store(:unsent, "book", json.encode(theirs))
+  wait(2s)
+  expect obstacle(tab) == "Correct the mistakes first." and totals(tab).is_empty()
+  theirs = small_book()
+  theirs.board.change_scene(1, ball => ball.words = 1200)
+  tab.store(:unsent, "book", json.encode(theirs))
+  wait(2s)
+  expect obstacle(tab) == "{afresh} Nothing would change."
+}
+
+test "a deletion that's taken back under the preview is in the next one" {
+  tab = open_book()
+  open_scene(tab, 3)
+  tab.click("Delete scene")
+  paste(tab, ["Title|Words", "Voyage|10"])
+  expect rows_of(tab, "new-scenes").size == 1
+  tab.click("Take it back")
+  expect obstacle(tab) == afresh and rows_of(tab, "changes") == ["3. Voyage|Words|3,000|10"]
+}
+
+test "a list is applied even if it can't be saved, and the author is told" {
+  tab = open_book()
+  paste(tab, ["Title|Words", "Ball|1200"])
+  tab.set_storage_full(true)
+  tab.click("Apply")
+  expect tab.count(css("dialog")) == 0 and tab.has_text(css("body"), "couldn't be saved")
+  expect tab.texts(css(".summary")) == ["Ann and Bo · 5 scenes · 10,200 words"]
 }

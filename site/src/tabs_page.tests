@@ -76,6 +76,7 @@ type Control =
   | lead_name
   | opening_trust
   | long_stretch
+  | scene_list
 
 // Calls `meanwhile` just before the step that makes the change.
 fn work(tab: BrowserTab, control: Control, meanwhile: fn()) {
@@ -83,6 +84,12 @@ fn work(tab: BrowserTab, control: Control, meanwhile: fn()) {
     :card | :new_scene | :stage_name => {}
     :stage_left | :stage_right | :new_stage | :remove_stage => tab.click("Options for Middle")
     :book_title | :lead_name | :opening_trust | :long_stretch => tab.click("Your book")
+    :scene_list => {
+      tab.click("Your book")
+      tab.click("Paste a scene list")
+      tab.type("Your list", "Title\nStorm")
+      tab.click("Preview")
+    }
     else => open_scene(tab, 4)
   }
 
@@ -114,6 +121,7 @@ fn work(tab: BrowserTab, control: Control, meanwhile: fn()) {
     :lead_name => tab.press_in("Lead A", "x")
     :opening_trust => tab.type("Ann’s opening trust", "9")
     :long_stretch => tab.type("Length of a long stretch", "2500")
+    :scene_list => tab.click("Apply")
   }
 }
 

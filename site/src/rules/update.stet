@@ -16,7 +16,7 @@ pub data Update {
   notes: Text = "",
 }
 
-pub fn updated(scene: Scene, update: Update) -> Scene {
+pub fn updated(take scene: Scene, update: Update) -> Scene {
   viewpoint: Lead? = match update.teller {
     some(:lead(lead)) => lead
     some(:someone_else) => none

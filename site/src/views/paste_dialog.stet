@@ -10,7 +10,10 @@ import ./paste_preview { PreviewDetails }
 pub view PasteDialog(on.close) {
   var text = ""
   var checked_text: Text? = none
+  var noticed_book = desk.book
+  var is_afresh = false
 
+  live is_too_soon = @noticed_book != desk.book
   live outcome: Outcome? = @checked_text.map(checked => outcome_of(checked, desk.book))
 
   // Mistakes stay in sight while they're corrected, but a preview goes once the text is changed.
@@ -19,19 +22,40 @@ pub view PasteDialog(on.close) {
     else => none
   }
 
-  live obstacle: Text? = if @preview is some(found) {
-    if found.changes_nothing() { "Nothing would change." } else { none }
+  live can_apply = @preview is some(found) and not found.changes_nothing() and not @is_too_soon
+
+  live status: Text = if @preview is some(found) {
+    news = if @is_afresh { "The book has changed, so this preview is a fresh one. " } else { "" }
+    if found.changes_nothing() { "{news}Nothing would change." } else { news }
   } else if @checked_text == @text {
     "Correct the mistakes first."
   } else {
     "Preview the list first."
   }
 
+  // The preview follows the book. A click that was aimed at the old one mustn't apply the new one.
+  task give_time_to_notice {
+    run while @is_too_soon
+    restart on desk.book
+
+    @is_afresh = true
+    await sleep(1s)
+    @noticed_book = desk.book
+  }
+
   fn check() {
     desk.catch_up()
     @checked_text = @text
+    @noticed_book = desk.book
+    @is_afresh = false
     Window.focus("paste-outcome")
   }
+
+  fn apply(shown: Preview?) {
+    if shown is some(found) and not pasting.apply(found) { Window.focus("paste-outcome") }
+  }
+
+  shown = @preview
 
   // A stray click outside mustn't throw her text away, so this isn't a plain Dialog.
   <dialog.AlertDialog
@@ -58,19 +82,15 @@ pub view PasteDialog(on.close) {
         <Guide/>
       </div>
       if @outcome is some(:mistakes(mistakes)) { <Mistakes mistakes={mistakes}/> }
-      if @preview is some(shown) {
+      if shown is some(found) {
         <h3 id="paste-outcome" tabindex="-1">"What would change"</h3>
-        <PreviewDetails preview={shown}/>
+        <PreviewDetails preview={found}/>
       }
     </div>
     <footer>
-      <p id="paste-obstacle" role="status">{@obstacle else ""}</p>
+      <p id="paste-status" role="status">{@status}</p>
       <button on.click={on.close()}>"Cancel"</button>
-      if @preview is some(shown) and @obstacle is none {
-        <button class="primary" on.click={pasting.apply(shown)}>"Apply"</button>
-      } else {
-        <button class="primary" disabled aria-describedby="paste-obstacle">"Apply"</button>
-      }
+      <button class="primary" disabled={not @can_apply} aria-describedby="paste-status" on.click={apply(shown)}>"Apply"</button>
     </footer>
   </dialog.AlertDialog>
 }
