@@ -65,7 +65,7 @@ pub spec fn Board.has_stages_of(self, other: Board) -> Bool {
 }
 
 // The two boards differ only in the scenes of one column.
-spec fn Board.differs_only_in(self, other: Board, changed: Size?) -> Bool {
+pub spec fn Board.differs_only_in(self, other: Board, changed: Size?) -> Bool {
   @has_stages_of(other) and every column: Size? {
     if @has_column(column) and column != changed {
       identical(@column(column), other.column(column))
@@ -236,6 +236,14 @@ pub fn Board.add(edit self, scene: Scene, stage: Size?) {
 
 // Adds a scene with `place.row` others above it.
 pub fn Board.insert(edit self, scene: Scene, place: Place) {
+  claim if old @find(scene.id) is none and old @has_gap(place) {
+    is_permutation(@contents(), old @contents() + [scene])
+      and @differs_only_in(old self, place.stage)
+      and identical(@column(place.stage), with_scene(old @column(place.stage), place.row, scene))
+  } else {
+    identical(self, old self)
+  }
+
   if @find(scene.id) is none and @has_gap(place) { @put(scene, place) }
 }
 

@@ -8,6 +8,7 @@ import ./scene { Scene }
 import ./scene_list { SceneList }
 import ./setups { Flag, early_payoffs, stranded_payoffs }
 import ./stage { reading_order }
+import ./update { Update, updated }
 
 // One field of a scene that the book already has.
 pub data Change { heading: Heading, before: Scene, after: Scene }
@@ -24,6 +25,8 @@ pub fn Preview.of(list: SceneList, book: Book) -> Preview {
 
 // Nothing happens to any book but the one that was previewed.
 pub fn Preview.apply(self, edit book: Book) {
+  claim identical(book, if old book == @before { @after } else { old book })
+
   if book == @before { book = @after }
 }
 
@@ -40,19 +43,40 @@ pub fn Preview.new_stages(self) -> List<Size> {
 }
 
 pub fn Preview.new_scenes(self) -> List<Scene> {
+  claim every scene: Scene {
+    result.has(scene)
+      == (@after.board.contents().has(scene)
+        and every own in @before.board.contents() { own.id != scene.id })
+  }
+
   @after.board.all_scenes().filter(scene => @before.board.find(scene.id) is none)
 }
 
 pub fn Preview.changes(self) -> List<Change> {
-  var changes = List<Change>()
-  for after in @after.board.all_scenes() {
-    before = @before.board.scene(after.id) else continue
-    for heading in Heading.all {
-      if differs(before, after, heading) { changes.push(Change { heading, before, after }) }
-    }
+  claim every change: Change {
+    result.has(change)
+      == (@before.board.contents().has(change.before)
+        and @after.board.contents().has(change.after)
+        and change.before.id == change.after.id
+        and differs(change.before, change.after, change.heading))
   }
 
-  changes
+  @after.board.all_scenes().flat_map(scene => changes_to(scene, @before.board))
+}
+
+fn changes_to(after: Scene, board: Board) -> List<Change> {
+  claim every change: Change {
+    result.has(change)
+      == (board.contents().has(change.before)
+        and change.after == after
+        and change.before.id == after.id
+        and differs(change.before, after, change.heading))
+  }
+
+  before = board.scene(after.id) else return []
+  Heading.all
+    .filter(it => differs(before, after, it))
+    .map(heading => Change { heading, before, after })
 }
 
 fn differs(before: Scene, after: Scene, heading: Heading) -> Bool {
@@ -67,6 +91,13 @@ fn differs(before: Scene, after: Scene, heading: Heading) -> Bool {
     :second_trust => before.second.shift != after.second.shift
     :pays_off => before.setups != after.setups
     :notes => before.notes != after.notes
+  }
+}
+
+// A row can't change a scene without changing a field that the preview compares.
+pub proof fn no_change_is_hidden(scene: Scene, update: Update) {
+  claim if updated(scene, update) returns after {
+    identical(after, scene) or any heading: Heading { differs(scene, after, heading) }
   }
 }
 

@@ -90,7 +90,14 @@ pub view PasteDialog(on.close) {
     <footer>
       <p id="paste-status" role="status">{@status}</p>
       <button on.click={on.close()}>"Cancel"</button>
-      <button class="primary" disabled={not @can_apply} aria-describedby="paste-status" on.click={apply(shown)}>"Apply"</button>
+      <button
+        class="primary"
+        disabled={not @can_apply}
+        aria-describedby="paste-status"
+        on.click={apply(shown)}
+      >
+        "Apply"
+      </button>
     </footer>
   </dialog.AlertDialog>
 }
