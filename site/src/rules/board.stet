@@ -109,7 +109,7 @@ pub fn Board.scene(self, id: SceneId) -> Scene? {
 }
 
 // Each of a column's scenes is one of the board's.
-proof fn column_is_on_board(board: Board, column: Size?) {
+pub proof fn column_is_on_board(board: Board, column: Size?) {
   require board.has_column(column)
   claim every scene in board.column(column) { board.contents().has(scene) }
 }

@@ -1,9 +1,10 @@
 // What a pasted list would do. That's found by comparing the book with the very one that "Apply"
 // will put in its place.
+import ./arrangement { is_arranged_as }
 import ./board { Board }
 import ./book { Book }
 import ./headings { Heading }
-import ./merge { merged }
+import ./merge { keeps_scenes_of, merged }
 import ./scene { Scene }
 import ./scene_list { SceneList }
 import ./setups { Flag, early_payoffs, stranded_payoffs }
@@ -20,6 +21,11 @@ pub type Preview {
 }
 
 pub fn Preview.of(list: SceneList, book: Book) -> Preview {
+  claim identical(result.before, book) and identical(result.list, list)
+  claim identical(result.after, Book { ..book, board: result.after.board })
+  claim is_arranged_as(result.after.board, book.board)
+  claim keeps_scenes_of(result.after.board, book.board)
+
   Preview { list, before: book, after: Book { ..book, board: merged(book.board, list.rows) } }
 }
 
