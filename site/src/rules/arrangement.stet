@@ -46,33 +46,6 @@ pub proof fn starts_arranged(start: Board) {
 
   prove every at in 0..start.stages.size {
     identical(own_ids(start.stages[at].scenes, start), ids_of(start.stages[at].scenes))
-  } by {
-    all_own(start, at)
-  }
-
-  all_own(start, none)
-  first_stages_own(start, start.stages.size)
-}
-
-proof fn all_own(start: Board, column: Size?) {
-  require start.has_column(column)
-  claim identical(own_ids(start.column(column), start), ids_of(start.column(column)))
-
-  prove every scene in start.column(column) { start.contents().has(scene) }
-
-  filter_all(ids_of(start.column(column)), id => has_id(start, id))
-}
-
-proof fn first_stages_own(start: Board, count: Size) {
-  require count <= start.stages.size
-  claim identical(
-    own_stages(start.stages[..count], start),
-    start.stages[..count].map(stage => Outline { name: stage.name, ids: ids_of(stage.scenes) }),
-  )
-
-  if count > 0 {
-    first_stages_own(start, count - 1)
-    all_own(start, count - 1)
   }
 }
 
@@ -91,13 +64,6 @@ proof fn same_own_ids(now: Board, before: Board, start: Board) {
   } by {
     prove identical(own_ids(now.column(at), start), own_ids(before.column(at), start))
   }
-
-  flat_map_same(
-    now.stages,
-    stage => own_stage(stage, start),
-    before.stages,
-    stage => own_stage(stage, start),
-  )
 }
 
 pub proof fn stage_added(now: Board, before: Board, start: Board, at: Size, name: Text) {
@@ -118,13 +84,7 @@ pub proof fn scene_inserted(now: Board, before: Board, start: Board, place: Plac
   require not has_id(start, scene.id)
   claim is_arranged_as(now, start) == is_arranged_as(before, start)
 
-  stranger_left_out(before.column(place.stage), place.row, scene, start)
   same_own_ids(now, before, start)
-}
-
-proof fn stranger_left_out(scenes: [Scene], row: Size, scene: Scene, start: Board) {
-  require row <= scenes.size and not has_id(start, scene.id)
-  claim identical(own_ids(with_scene(scenes, row, scene), start), own_ids(scenes, start))
 }
 
 pub proof fn scene_rewritten(now: Board, before: Board, start: Board, place: Place, scene: Scene) {
@@ -135,8 +95,6 @@ pub proof fn scene_rewritten(now: Board, before: Board, start: Board, place: Pla
   )
   require scene.id == before.at(place).id
   claim is_arranged_as(now, start) == is_arranged_as(before, start)
-
-  prove identical(ids_of(now.column(place.stage)), ids_of(before.column(place.stage)))
 
   same_own_ids(now, before, start)
 }

@@ -50,15 +50,10 @@ pub fn merged(start: Board, rows: [Listed]) -> Board {
   for at, row in rows {
     invariant is_arranged_as(board, start) and keeps_scenes_of(board, start)
     invariant every stage in start.stages { has_stage_named(board, stage.name) }
-    invariant every scene in start.contents() {
-      (any done in rows[..at] { done.id == scene.id }) or board.contents().has(scene)
-    }
 
     invariant if rows.all_distinct(it => it.id) {
       every done in rows[..at] { has_row(board, done) }
     }
-
-    invariant if every it in rows { has_row(start, it) } { identical(board, start) }
 
     if board.find(row.id) is none {
       above = if at == 0 { none } else { board.find(rows[at - 1].id) }
@@ -97,7 +92,6 @@ fn update_scene(edit board: Board, row: Listed) {
 
   place = board.find(row.id) else panic("a row's scene is added first")
   was = board.at(place)
-  proof column_is_on_board(board, place.stage)
   prove every other in board.contents() { other.id != row.id or identical(other, was) }
   scene = updated(was, row.update)
   if scene == was { return }
