@@ -101,7 +101,7 @@ html, body { background: var(--paper); }
 }
 
 /* In its usual corner, a toast would cover a scene list's "Apply". */
-:root:has(.paste) .toasts { --toasts-inset: 1rem 1rem auto auto; }
+.pasting .toasts { --toasts-inset: 1rem 1rem auto auto; }
 
 /* The sheets for a scene and for the book. The chart stays clear behind them, to be watched. */
 .side-sheet { width: min(27rem, 100vw); max-width: 100vw; }

@@ -9,7 +9,7 @@ with test_tabs
 fn paste(tab: BrowserTab, lines: [Str]) {
   tab.click("Your book")
   tab.click(css("dialog button", text: "Paste a scene list"))
-  tab.type("Your list", tabbed(lines))
+  tab.paste("Your list", tabbed(lines))
   tab.click("Preview")
 }
 
@@ -51,6 +51,7 @@ test "Cancel or Escape changes nothing" {
   expect obstacle(tab) == "none"
   if each(false, true) { tab.click("Cancel") } else { tab.press("escape") }
   expect tab.count(css("dialog")) == 0 and saved(tab) == small_book() and tab.is_disabled("Undo")
+  expect tab.is_focused("Your book")
 }
 
 test "changing the text takes its preview away" {
@@ -323,4 +324,46 @@ test "a list is applied even if it can't be saved, and the author is told" {
   tab.click("Apply")
   expect tab.count(css("dialog")) == 0 and tab.has_text(css("body"), "couldn't be saved")
   expect tab.texts(css(".summary")) == ["Ann and Bo · 5 scenes · 10,200 words"]
+}
+
+// Scenes of 1,000 words in seven stages, each of which pays off the one before.
+fn long_list(count: Int) -> Text {
+  rows = List.filled_by(count, at => {
+    setup = if at == 0 { "" } else { "Scene {at}" }
+    "Act {at * 7 / count + 1}|Scene {at + 1}|1,000|Lead A|Lead B, Mags|+1|{setup}|{"A note. ".repeat(20)}"
+  })
+
+  tabbed(["Stage|Title|Words|Viewpoint|Appears|Lead A trust|Pays off|Notes", rows.join("\n")])
+}
+
+test "a draft of 70 scenes is previewed whole, on a laptop or a phone, with Apply in sight" {
+  set_time_limit(3m)
+  (width, height) = each((1280, 720), (360, 740))
+  tab = open_book(Book.blank())
+  tab.resize(width, height)
+  tab.click("Paste a scene list")
+  tab.paste("Your list", long_list(70))
+  tab.click("Preview")
+  expect tab.count(css(".new-scenes tbody tr")) == 70 and lines_of(tab, "new-stages").size == 7
+  expect not tab.overflows_horizontally(css("html, dialog, .scroller"))
+  frame = tab.bounding_box(css("dialog"))
+  expect tab.bounding_boxes(css(".new-scenes tbody tr:first-child .text"))
+    .all(box => box.x + box.width <= frame.x + frame.width)
+  for box in [tab.bounding_box(css("#paste-outcome")), tab.bounding_box("Apply")] {
+    expect box.y >= 0.0 and box.y + box.height <= F64(height)
+  }
+
+  tab.click("Apply")
+  expect tab.texts(css(".summary")) == ["Lead A and Lead B · 70 scenes · 70,000 words"]
+  expect tab.count(css(".flag")) == 0 and titles(tab, "Act 7").size == 10
+}
+
+test "a click outside the dialog doesn't lose the text" {
+  set_time_limit(2m)
+  tab = open_book()
+  paste(tab, ["Title", "Storm"])
+  tab.point_at(css("dialog"), -40, 20)
+  tab.pointer_down()
+  tab.pointer_up()
+  expect tab.value("Your list") == "Title\nStorm"
 }

@@ -9,14 +9,15 @@
 h2 { margin: 0 0 0.8rem; font: italic 600 1.25rem var(--font-heading); }
 h3 { margin: 1.2rem 0 0.4rem; outline: none; font: 600 1.15rem var(--font-heading); }
 
-/* The padding leaves room for a focus ring. */
-.scroller { overflow-y: auto; margin: -0.25rem; padding: 0.25rem; overflow-wrap: anywhere; }
+/* The padding leaves room for a focus ring, and for a table's rows, which reach past its edges. */
+.scroller { overflow-y: auto; margin: -0.25rem -1rem; padding: 0.25rem 1rem; overflow-wrap: anywhere; }
 
 .entry { display: grid; grid-template-columns: minmax(0, 1fr); gap: 1rem; }
 .box { display: grid; grid-template: auto 1fr auto / minmax(0, 1fr); gap: 0.4rem; }
 .box button { justify-self: start; }
 textarea, pre { font: 0.8rem/1.5 var(--font-mono, monospace); tab-size: 10; white-space: pre; }
 textarea { min-height: 9rem; max-height: none; field-sizing: fixed; resize: none; text-overflow: clip; }
+textarea:placeholder-shown { white-space: pre-wrap; }
 
 .guide { display: grid; gap: 0.5rem; color: var(--muted-foreground); font-size: 0.85rem; }
 .guide p, dl, dd, pre { margin: 0; }
