@@ -23,7 +23,12 @@ import ./views/toolbar { Toolbar }
 const config = site.Config { base: "./" }
 
 view Page() {
-  <main class="app" class.pasting={commands.open_dialog is some(:paste)} on.keydown={commands.press(event)} on.focusout={desk.end_typing()}>
+  <main
+    class="app"
+    class.pasting={commands.open_dialog is some(:paste)}
+    on.keydown={commands.press(event)}
+    on.focusout={desk.end_typing()}
+  >
     <div>
       <Toolbar/>
       <Notices
