@@ -13,7 +13,7 @@ pub type Board { pub readonly stages: List<Stage> = [], pub readonly aside: List
   claim (as_read(@stages) + @aside).all_distinct(scene => scene.id)
   // Only editing or deleting a scene can cost the author one, or any of its notes. This covers
   // methods that are added later. The private two are steps of the others.
-  claim every method except [rewrite, change_scene, delete, take_out, unlink] {
+  claim every method except [rewrite, change_scene, delete, empty_aside, take_out, unlink] {
     every scene in old @contents() { @contents().has(scene) }
   }
 
@@ -321,7 +321,7 @@ pub fn Board.delete(edit self, id: SceneId, named: [SceneId] = []) {
   } else {
     @has_stages_of(old self) and every column: Size? {
       if @has_column(column) {
-        are_unlinked(@column(column), all_but(old @column(column), id), id)
+        are_unlinked(@column(column), all_but(old @column(column), id), [id])
       }
     }
   }
@@ -329,7 +329,7 @@ pub fn Board.delete(edit self, id: SceneId, named: [SceneId] = []) {
   if @payoffs_of(id).any(payoff => not named.has(payoff.id)) { return }
   _ = @take_out(@find(id) else return)
   spec rest = self
-  @unlink(id)
+  @unlink([id])
   prove every scene in rest.contents() { scene.setups.has(id) or @contents().has(scene) } by {
     if not scene.setups.has(id) { outlasts_unlinking(self, rest, id, scene) }
   }
@@ -339,7 +339,7 @@ proof fn outlasts_unlinking(now: Board, before: Board, setup: SceneId, scene: Sc
   require before.contents().has(scene) and not scene.setups.has(setup)
   require now.has_stages_of(before) and every column: Size? {
     if now.has_column(column) {
-      are_unlinked(now.column(column), before.column(column), setup)
+      are_unlinked(now.column(column), before.column(column), [setup])
     }
   }
 
@@ -353,28 +353,42 @@ proof fn outlasts_unlinking(now: Board, before: Board, setup: SceneId, scene: Sc
     or any at in 0..before.stages.size { before.column(at).has(scene) }
 }
 
-// `now` is `before` with the links to one setup taken out, and no other change.
-spec fn are_unlinked(now: [Scene], before: [Scene], setup: SceneId) -> Bool {
+// The scenes in the book that pay off one that's set aside, in reading order.
+pub fn Board.payoffs_of_aside(self) -> List<Scene> {
+  reading_order(@stages).filter(payoff => @aside.any(setup => payoff.pays_off(setup)))
+}
+
+// Deletes every scene that's set aside, and the links to them. As with one scene, nothing happens
+// unless the payoffs that will be left are all `named`.
+pub fn Board.empty_aside(edit self, named: [SceneId] = []) {
+  if @payoffs_of_aside().any(payoff => not named.has(payoff.id)) { return }
+  gone = @aside.map(scene => scene.id)
+  @aside.clear()
+  @unlink(gone)
+}
+
+// `now` is `before` with the links to some setups taken out, and no other change.
+spec fn are_unlinked(now: [Scene], before: [Scene], gone: [SceneId]) -> Bool {
   now.size == before.size and every row, scene in now {
     identical(scene, Scene { ..before[row], setups: scene.setups })
-      and scene.setups == before[row].setups.filter(it => it != setup)
+      and scene.setups == before[row].setups.filter(it => not gone.has(it))
   }
 }
 
-fn Board.unlink(edit self, setup: SceneId) {
+fn Board.unlink(edit self, gone: [SceneId]) {
   claim @has_stages_of(old self) and every column: Size? {
-    if @has_column(column) { are_unlinked(@column(column), old @column(column), setup) }
+    if @has_column(column) { are_unlinked(@column(column), old @column(column), gone) }
   }
 
-  for edit stage in @stages { unlink_all(edit stage.scenes, setup) }
-  unlink_all(edit @aside, setup)
+  for edit stage in @stages { unlink_all(edit stage.scenes, gone) }
+  unlink_all(edit @aside, gone)
   proof same_ids(@stages, old @stages, @aside, old @aside)
 }
 
-fn unlink_all(edit scenes: List<Scene>, setup: SceneId) {
-  claim are_unlinked(scenes, old scenes, setup)
+fn unlink_all(edit scenes: List<Scene>, gone: [SceneId]) {
+  claim are_unlinked(scenes, old scenes, gone)
 
-  for edit scene in scenes { scene.setups.retain(it => it != setup) }
+  for edit scene in scenes { scene.setups.retain(it => not gone.has(it)) }
 }
 
 // Adds a stage that has no name or scenes yet, with `at` others before it.

@@ -74,6 +74,27 @@ test "a scene isn't deleted while one of its payoffs hasn't been named" {
   expect board == before
 }
 
+test "emptying Set aside needs no names if the only payoffs are set aside too" {
+  var board = board_of([[1, 2], [3]], aside: [4, 5])
+  for setup in [1, 4] { link(edit board, 5, setup) }
+  expect board.payoffs_of_aside().is_empty()
+  board.empty_aside()
+  expect board == board_of([[1, 2], [3]])
+}
+
+test "emptying Set aside waits for each payoff to be named, and takes just the links to it" {
+  var board = board_of([[3, 2], [1]], aside: [4, 5])
+  for (payoff, setup) in [(1, 4), (1, 2), (1, 5), (3, 5)] { link(edit board, payoff, setup) }
+  expect ids(board.payoffs_of_aside()) == [3, 1]
+  before = copy board
+  board.empty_aside(named: [each(1, 3)])
+  expect board == before
+  board.empty_aside(named: [1, 3])
+  var expected = board_of([[3, 2], [1]])
+  link(edit expected, 1, 2)
+  expect board == expected
+}
+
 test "a change to one scene can't land on another, or bring back one that has gone" {
   var board = board_of([[1, 2]], aside: [3])
   board.change_scene(1, scene => scene.id = 3)
