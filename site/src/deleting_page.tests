@@ -2,14 +2,11 @@
 import json
 import test_tabs { BrowserTab, css, open_tab, wait }
 import ./model { drawn_book }
-import ./page_helpers { book_with_gale, move, open_book, open_scene, saved, titles }
+import ./page_helpers { book_with_gale, move, open_book, open_scene, question, saved, titles }
 import ./rules/book { Book }
 import ./rules/scene { Scene }
 
 with test_tabs
-
-// The question's title and its detail, or nothing if there's no question.
-fn question(tab: BrowserTab) -> List<Text> { tab.texts(css("[role=alertdialog] > :is(h2, p)")) }
 
 fn ask_to_delete(tab: BrowserTab, id: Int) {
   open_scene(tab, id)

@@ -145,3 +145,15 @@ pub fn card(tab: BrowserTab, id: Int) -> List<Text> {
 
 // A scene list, in whose lines | stands for a tab.
 pub fn tabbed(lines: [Str]) -> Text { lines.join("\n").replace("|", "\t") }
+
+pub fn paste(tab: BrowserTab, lines: [Str]) {
+  tab.click("Your book")
+  tab.click(css("dialog button", text: "Paste a scene list"))
+  tab.paste("Your list", tabbed(lines))
+  tab.click("Preview")
+}
+
+// The question's title and its detail, or nothing if there's no question.
+pub fn question(tab: BrowserTab) -> List<Text> {
+  tab.texts(css("[role=alertdialog] > :is(h2, p)"))
+}

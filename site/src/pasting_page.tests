@@ -1,17 +1,10 @@
 // "Paste a scene list", from the box to the board.
 import json
 import test_tabs { BrowserTab, css, open_tab, role, wait }
-import ./page_helpers { card, open_book, open_scene, saved, small_book, tabbed, titles }
+import ./page_helpers { card, open_book, open_scene, paste, saved, small_book, tabbed, titles }
 import ./rules/book { Book }
 
 with test_tabs
-
-fn paste(tab: BrowserTab, lines: [Str]) {
-  tab.click("Your book")
-  tab.click(css("dialog button", text: "Paste a scene list"))
-  tab.paste("Your list", tabbed(lines))
-  tab.click("Preview")
-}
 
 fn totals(tab: BrowserTab) -> List<Text> { tab.texts(css(".totals dd")) }
 

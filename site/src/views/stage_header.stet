@@ -3,6 +3,7 @@ import icons { Icon }
 import widgets/menus { Menu, MenuItem }
 import ../desk
 import ../editing
+import ../emptying
 import ../rules/pacing { word_count }
 import ../rules/stage { Stage }
 import ../rules/wording { words_text }
@@ -33,6 +34,7 @@ pub view AsideHeader() {
     <div class="heading">
       <h2>"Set aside"</h2>
       <AddScene stage={none} label="Add a scene to keep aside"/>
+      <AsideMenu/>
     </div>
     <p class="tally">"Kept, but not counted"</p>
   </header>
@@ -65,6 +67,15 @@ view StageMenu(at: Size, stage: Stage) {
     </MenuItem>
     <MenuItem on.click={remove_stage(at, stage)}>
       <Icon name={icons.trash_2}/>"Remove this stage"
+    </MenuItem>
+  </Menu>
+}
+
+view AsideMenu() {
+  <Menu id="aside-menu" class="ghost icon small" aria-label="Options for Set aside">
+    view label() { <Icon name={icons.ellipsis}/> }
+    <MenuItem disabled={desk.book.board.aside.is_empty()} on.click={emptying.empty_aside()}>
+      <Icon name={icons.trash_2}/>"Empty Set aside"
     </MenuItem>
   </Menu>
 }
