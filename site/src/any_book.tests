@@ -2,7 +2,7 @@
 import json
 import test_tabs { BrowserTab, css, wait }
 import ./model { drawn_book, has_ann, has_bo, share }
-import ./page_helpers { card, carry, open_book, places }
+import ./page_helpers { card, carry, open_book, places, question, saved }
 import ./rules/board { Board }
 import ./rules/book { Book }
 import ./rules/scene { Lead }
@@ -103,6 +103,36 @@ test "a carried scene is judged and counted where it's shown, and is saved just 
   tab.press("enter")
   expect_cards(tab, shown)
   expect tab.stored(:unsent, "book") == json.encode(shown)
+}
+
+test "emptying Set aside names each setup that's lost, changes no figure and is one Undo" {
+  set_time_limit(3m)
+  var book = drawn_book(each(0..20))
+
+  // A drawn book nearly always pays off something that's set aside, so try it without that too.
+  if each(false, true) {
+    stages = model.emptied(book).board.stages
+    book.board = Board.of(stages, book.board.aside) else panic("an id repeats")
+  }
+
+  tab = open_book(book)
+  tab.click("Options for Set aside")
+  expect tab.is_disabled("Empty Set aside") == book.board.aside.is_empty()
+  if book.board.aside.is_empty() { return }
+  tab.click("Empty Set aside")
+  lines = model.emptying_lines(book)
+  if not lines.is_empty() {
+    expect question(tab)[1].cut_text(": ").1 == lines.join(" ") and saved(tab) == book
+    tab.click("Empty it")
+  }
+
+  emptied = model.emptied(book)
+  expect question(tab).is_empty() and saved(tab) == emptied
+  expect_cards(tab, emptied)
+  expect_findings(tab, emptied)
+  expect_figures(tab, book)
+  tab.click("Undo")
+  expect saved(tab) == book and tab.is_disabled("Undo")
 }
 
 // The book with its scenes wherever their cards are now.

@@ -1,9 +1,13 @@
 // "Empty Set aside", from its menu to Undo.
-import test_tabs { BrowserTab, css, open_tab }
+import json
+import test_tabs { BrowserTab, css, open_blank_tab, open_tab, wait }
+import ./model
 import ./page_helpers {
-  book_with_gale, open_book, open_scene, paste, question, saved, tangled_book, titles,
+  book_with_gale, carry, open_book, open_scene, paste, question, saved, tangled_book, titles,
 }
+import ./rules/board { Place }
 import ./rules/book { Book }
+import ./rules/scene { Scene }
 
 with test_tabs
 
@@ -118,4 +122,72 @@ test "a yes deletes the scenes and just the links to them, and one Undo brings a
   expect saved(tab)?.board.all_scenes().map(it => it.setups) == [[5, 3, 4], [], [1, 5], [2], [4]]
   tab.click("Undo")
   expect saved(tab) == tangled_book() and tab.is_disabled("Undo")
+}
+
+const again = "The book has changed since you were asked."
+
+// Opens the question, has another tab save, which this one may not hear, and then says yes.
+fn agree_after(theirs: Book, is_heard: Bool) -> BrowserTab {
+  tab = open_book(tangled_book())
+  empty(tab)
+  tab.store(:unsent, "book", json.encode(theirs), is_heard: is_heard)
+  tab.double_click("Empty it")
+  tab
+}
+
+test "a scene that another tab sets aside under the question is asked about too" {
+  set_time_limit(2m)
+  var theirs = tangled_book()
+  theirs.board.move(2, Place { stage: none, row: 0 })
+  tab = agree_after(theirs, is_heard: each(true, false))
+  expect saved(tab) == theirs
+    and question(tab) == [
+      "Delete 3 scenes from Set aside?",
+      "{again} 3 payoffs in the book will lose a setup: Scene 1, “Ball”, pays off “Dream” and “Gale” "
+        + "Scene 2, “Voyage”, pays off “Dream” Scene 3, “Kiss”, pays off “Letter”",
+    ]
+
+  wait(1s)
+  tab.click("Empty it")
+  expect saved(tab) == model.emptied(theirs) and tab.is_visible("Deleted 3 scenes from Set aside.")
+}
+
+test "a yes deletes at once if another tab has only taken the payoffs away" {
+  set_time_limit(2m)
+  var theirs = tangled_book()
+  for id in [1, 3] { theirs.board.change_scene(id, scene => scene.setups = []) }
+  tab = agree_after(theirs, is_heard: each(true, false))
+  expect question(tab).is_empty() and saved(tab) == model.emptied(theirs)
+}
+
+test "a yes deletes nothing if Set aside has since been emptied, or holds other scenes" {
+  set_time_limit(2m)
+  var theirs = model.emptied(tangled_book())
+  if each(false, true) { theirs.board.add(Scene { id: 6, title: "Picnic" }, none) }
+  tab = agree_after(theirs, is_heard: each(true, false))
+  expect question(tab).is_empty() and saved(tab) == theirs
+  expect tab.is_visible("Set aside has changed since you were asked, so nothing was deleted.")
+}
+
+test "a scene that's being carried toward Set aside is let go, and isn't deleted" {
+  tab = open_book(revised_book())
+  carry(tab, "Vows", ["right"])
+  empty(tab)
+  expect saved(tab) == model.emptied(revised_book()) and titles(tab, "Reunion") == ["Vows"]
+}
+
+test "a finger empties it on a phone" {
+  set_time_limit(2m)
+  tab = open_blank_tab()
+  tab.add_touch_screen()
+  tab.resize(390, 800)
+  tab.visit("/")
+  tab.store(:unsent, "book", json.encode(revised_book()))
+  tab.tap(menu)
+  item = tab.bounding_box("Empty Set aside")
+  expect item.x >= 0.0 and item.x + item.width <= 390.0 and item.y + item.height <= 800.0
+  tab.tap("Empty Set aside")
+  expect tab.is_visible("Deleted 2 scenes from Set aside.") and tab.is_focused(menu)
+  tab.tap("Take it back")
+  expect saved(tab) == revised_book()
 }

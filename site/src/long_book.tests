@@ -1,5 +1,6 @@
 import test_tabs { css }
-import ./page_helpers { move, open_book, open_scene }
+import ./page_helpers { move, open_book, open_scene, question }
+import ./rules/board { Place }
 import ./rules/book { Book }
 import ./rules/scene { Lead, Part, Scene }
 
@@ -52,4 +53,25 @@ test "the question about a scene with 159 payoffs lists them all, and fits a pho
 
   tab.click("Delete it")
   expect tab.texts(css(".summary")) == ["Lead A and Lead B · 159 scenes · 159,000 words"]
+}
+
+test "80 scenes are emptied away at once, and the question about 80 payoffs fits a phone" {
+  set_time_limit(3m)
+  var book = long_book()
+  for id in 1..=80 { book.board.move(2 * id - 1, Place { stage: none, row: id }) }
+  tab = open_book(book)
+  tab.resize(390, 740)
+  tab.click("Options for Set aside")
+  tab.click("Empty Set aside")
+  lines = List.filled_by(80, at => {
+    "Scene {at + 1}, “Scene {2 * at + 2}”, pays off “Scene {2 * at + 1}”"
+  })
+
+  expect question(tab)[1].cut_text(": ").1 == lines.join(" ")
+  for box in tab.bounding_boxes(css("[role=alertdialog] :is(h2, button)")) {
+    expect box.y >= 0.0 and box.y + box.height <= 740.0
+  }
+
+  tab.click("Empty it")
+  expect tab.is_visible("Deleted 80 scenes from Set aside.") and tab.count(css(".scene")) == 80
 }

@@ -257,3 +257,22 @@ fn left_by(gone: Scene, scenes: [Scene]) -> List<Scene> {
     .filter(it => it.id != gone.id)
     .map(it => Scene { ..it, setups: it.setups.filter(id => id != gone.id) })
 }
+
+// The lines in the question before Set aside is emptied. If there are none, nothing is asked.
+pub fn emptying_lines(book: Book) -> List<Text> {
+  var lines = List<Text>()
+  for at, scene in order(book) {
+    lost = needed(scene, book.board.aside)
+    if lost.is_empty() { continue }
+    lines.push("Scene {at + 1}, “{scene.title}”, pays off “{lost.join("” and “")}”")
+  }
+
+  lines
+}
+
+// The book as if each scene that's set aside had been deleted by itself.
+pub fn emptied(book: Book) -> Book {
+  var left = copy book
+  for scene in book.board.aside { left = without(left, scene) }
+  left
+}

@@ -77,12 +77,14 @@ type Control =
   | opening_trust
   | long_stretch
   | scene_list
+  | empty_aside
 
 // Calls `meanwhile` just before the step that makes the change.
 fn work(tab: BrowserTab, control: Control, meanwhile: fn()) {
   match control {
     :card | :new_scene | :stage_name => {}
     :stage_left | :stage_right | :new_stage | :remove_stage => tab.click("Options for Middle")
+    :empty_aside => tab.click("Options for Set aside")
     :book_title | :lead_name | :opening_trust | :long_stretch => tab.click("Your book")
     :scene_list => {
       tab.click("Your book")
@@ -122,6 +124,7 @@ fn work(tab: BrowserTab, control: Control, meanwhile: fn()) {
     :opening_trust => tab.type("Ann’s opening trust", "9")
     :long_stretch => tab.type("Length of a long stretch", "2500")
     :scene_list => tab.click("Apply")
+    :empty_aside => tab.click("Empty Set aside")
   }
 }
 
