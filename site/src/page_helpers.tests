@@ -154,6 +154,4 @@ pub fn paste(tab: BrowserTab, lines: [Str]) {
 }
 
 // The question's title and its detail, or nothing if there's no question.
-pub fn question(tab: BrowserTab) -> List<Text> {
-  tab.texts(css("[role=alertdialog] > :is(h2, p)"))
-}
+pub fn question(tab: BrowserTab) -> List<Text> { tab.texts(css("[role=alertdialog] > :is(h2, p)")) }

@@ -1,7 +1,9 @@
 // "Paste a scene list", from the box to the board.
 import json
 import test_tabs { BrowserTab, css, open_tab, role, wait }
-import ./page_helpers { card, open_book, open_scene, paste, saved, small_book, tabbed, titles }
+import ./page_helpers {
+  book_with_gale, card, open_book, open_scene, paste, saved, small_book, tabbed, titles,
+}
 import ./rules/book { Book }
 
 with test_tabs
@@ -349,6 +351,42 @@ test "a draft of 70 scenes is previewed whole, on a laptop or a phone, with Appl
   tab.click("Apply")
   expect tab.texts(css(".summary")) == ["Lead A and Lead B · 70 scenes · 70,000 words"]
   expect tab.count(css(".flag")) == 0 and titles(tab, "Act 7").size == 10
+}
+
+// Whether the first match can be read whole, with no scrolling.
+fn is_in_view(tab: BrowserTab, selector: Str) -> Bool {
+  frame = tab.bounding_box(css(".scroller"))
+  box = tab.bounding_boxes(css(selector))[0]
+  frame.y <= box.y and box.y + box.height <= frame.y + frame.height
+}
+
+test "Preview brings the start of the preview, or of the mistakes, into view" {
+  set_time_limit(3m)
+  (width, height) = each((390, 800), (360, 640), (800, 390), (1280, 720))
+  tab = open_book(book_with_gale())
+  tab.resize(width, height)
+  paste(tab, ["Title|Words|Pays off", "Ball|1200|Kiss"])
+  expect totals(tab) == ["5 scenes · 10,000 words", "5 scenes · 10,200 words"]
+  expect lines_of(tab, "new-flags") == ["“Ball” will come before its setup, “Kiss”."]
+  expect ["#paste-outcome", ".totals", ".new-flags"].all(it => is_in_view(tab, it))
+  expect lines_of(tab, "unmentioned").has("4. Kiss") and tab.is_focused(css("#paste-outcome"))
+
+  // A laptop has room for the list too.
+  if width == 1280 { expect is_in_view(tab, ".box") }
+  tab.type("Your list", tabbed(["Title|Words|Pays off", "Ball|1,5|Kiss"]))
+  tab.click("Preview")
+  expect lines_of(tab, "mistakes")
+    == ["Row 2: Words must be a whole number from 0 to 1,000,000, and not “1,5”."]
+  expect is_in_view(tab, "#paste-outcome") and is_in_view(tab, ".mistakes li")
+}
+
+test "on a phone, a long preview or a long list of mistakes is shown from its start" {
+  set_time_limit(3m)
+  (words, start) = each(("1,000", ".totals"), ("1,5", ".mistakes li"))
+  tab = open_book(Book.blank())
+  tab.resize(390, 800)
+  paste(tab, [long_list(70).replace("1,000", words)])
+  expect is_in_view(tab, "#paste-outcome") and is_in_view(tab, start)
 }
 
 test "a click outside the dialog doesn't lose the text" {

@@ -9,6 +9,9 @@
 h2 { margin: 0 0 0.8rem; font: italic 600 1.25rem var(--font-heading); }
 h3 { margin: 1.2rem 0 0.4rem; outline: none; font: 600 1.15rem var(--font-heading); }
 
+/* When an outcome's heading is scrolled into view, this much of what follows it comes too. */
+h3 { scroll-margin-bottom: 60dvh; }
+
 /* The padding leaves room for a focus ring, and for a table's rows, which reach past its edges. */
 .scroller { overflow-y: auto; margin: -0.25rem -1rem; padding: 0.25rem 1rem; overflow-wrap: anywhere; }
 
@@ -38,4 +41,5 @@ footer p { flex: 1; margin: 0; color: var(--muted-foreground); }
 
 @media (min-width: 48rem) {
   .entry { grid-template-columns: minmax(0, 1fr) 22rem; }
+  h3 { scroll-margin-bottom: 10rem; }
 }

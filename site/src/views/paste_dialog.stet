@@ -48,11 +48,11 @@ pub view PasteDialog(on.close) {
     @checked_text = @text
     @noticed_book = desk.book
     @is_afresh = false
-    Window.focus("paste-outcome")
+    show_outcome()
   }
 
   fn apply(shown: Preview?) {
-    if shown is some(found) and not pasting.apply(found) { Window.focus("paste-outcome") }
+    if shown is some(found) and not pasting.apply(found) { show_outcome() }
   }
 
   shown = @preview
@@ -100,6 +100,12 @@ pub view PasteDialog(on.close) {
       </button>
     </footer>
   </dialog.AlertDialog>
+}
+
+// The focus alone doesn't scroll to a heading that's only just in sight.
+fn show_outcome() {
+  Window.focus("paste-outcome")
+  Window.scroll_into_view("paste-outcome")
 }
 
 view Mistakes(mistakes: List<Mistake>) {
