@@ -2,7 +2,7 @@
 import ./lemmas {
   all_but, row_added, same_ids, scene_added, stage_set_aside, stages_swapped, with_scene,
 }
-import ./scene { Scene, SceneId }
+import ./scene { Scene, SceneId, differ_only_in_links }
 import ./stage { Stage, as_read, reading_order }
 
 // A row of a stage's column, or of the scenes that are set aside if `stage` is none.
@@ -353,18 +353,61 @@ proof fn outlasts_unlinking(now: Board, before: Board, setup: SceneId, scene: Sc
     or any at in 0..before.stages.size { before.column(at).has(scene) }
 }
 
+spec fn needs_any(payoff: Scene, scenes: [Scene]) -> Bool {
+  any setup in scenes { payoff.setups.has(setup.id) }
+}
+
 // The scenes in the book that pay off one that's set aside, in reading order.
 pub fn Board.payoffs_of_aside(self) -> List<Scene> {
+  claim identical(result, as_read(@stages).filter(it => needs_any(it, @aside)))
+
   reading_order(@stages).filter(payoff => @aside.any(setup => payoff.pays_off(setup)))
 }
 
 // Deletes every scene that's set aside, and the links to them. As with one scene, nothing happens
 // unless the payoffs that will be left are all `named`.
 pub fn Board.empty_aside(edit self, named: [SceneId] = []) {
+  // A scene in the book that wasn't named loses nothing, and so never loses a setup.
+  claim every scene in as_read(old @stages) { named.has(scene.id) or as_read(@stages).has(scene) }
+  claim differ_only_in_links(as_read(@stages), as_read(old @stages))
+
+  // Every scene in the book stays in its column, in order, and loses nothing but those links.
+  spec has_unnamed_payoff = any scene in as_read(old @stages) {
+    needs_any(scene, old @aside) and not named.has(scene.id)
+  }
+
+  claim if has_unnamed_payoff {
+    identical(self, old self)
+  } else {
+    @aside.is_empty() and @has_stages_of(old self) and every at, stage in @stages {
+      are_unlinked(stage.scenes, old @stages[at].scenes, (old @aside).map(it => it.id))
+    }
+  }
+
   if @payoffs_of_aside().any(payoff => not named.has(payoff.id)) { return }
   gone = @aside.map(scene => scene.id)
   @aside.clear()
+  spec rest = self
   @unlink(gone)
+  prove every at, stage in @stages { are_unlinked(stage.scenes, old @stages[at].scenes, gone) } by {
+    prove are_unlinked(@column(at), rest.column(at), gone)
+  }
+
+  proof read_unlinked(@stages, old @stages, gone)
+  prove every at, scene in as_read(old @stages) {
+    needs_any(scene, old @aside) or identical(as_read(@stages)[at], scene)
+  }
+}
+
+// What's true of each column is true of the whole reading order.
+proof fn read_unlinked(now: [Stage], before: [Stage], gone: [SceneId]) {
+  require now.size == before.size
+  require every at, stage in now { are_unlinked(stage.scenes, before[at].scenes, gone) }
+  claim are_unlinked(as_read(now), as_read(before), gone)
+
+  if now.size > 0 {
+    read_unlinked(now[..now.size - 1], before[..now.size - 1], gone)
+  }
 }
 
 // `now` is `before` with the links to some setups taken out, and no other change.

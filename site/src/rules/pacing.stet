@@ -1,5 +1,5 @@
 // How the story moves against its word count: the two arcs, and the stretches that drag.
-import ./scene { Lead, Scene }
+import ./scene { Lead, Scene, differ_only_in_links }
 
 pub fn word_count(scenes: [Scene]) -> Int { scenes.sum(scene => Int(scene.words)) }
 
@@ -133,4 +133,70 @@ pub fn stretches(order: [Scene], lull: Lull, least_words: Int) -> List<Stretch> 
   }
 
   found
+}
+
+// What the scenes pay off makes no difference to an arc.
+pub proof fn same_arc(
+  ours: [Point],
+  theirs: [Point],
+  order: [Scene],
+  other: [Scene],
+  lead: Lead,
+  opening_trust: Int,
+) {
+  require differ_only_in_links(order, other)
+  require is_arc(ours, order, lead, opening_trust) and is_arc(theirs, other, lead, opening_trust)
+  claim ours == theirs
+}
+
+// Nor does it to the stretches.
+pub proof fn same_stretches(
+  ours: [Stretch],
+  theirs: [Stretch],
+  order: [Scene],
+  other: [Scene],
+  lull: Lull,
+  least_words: Int,
+) {
+  require differ_only_in_links(order, other)
+  require are_the_stretches(ours, order, lull, least_words)
+  require are_the_stretches(theirs, other, lull, least_words)
+  claim ours == theirs
+
+  prove every from in 0..order.size {
+    every to in from..=order.size {
+      order[from..to].sum(it => Int(it.words)) == other[from..to].sum(it => Int(it.words))
+    }
+  }
+
+  prove every it in ours { theirs.has(it) } by {
+    prove is_long_run(other, lull, least_words, it.from, it.to)
+  }
+
+  prove every it in theirs { ours.has(it) } by {
+    prove is_long_run(order, lull, least_words, it.from, it.to)
+  }
+
+  one_way_to_list(ours, theirs)
+}
+
+// Two lists of the same stretches, each in reading order, are the same list.
+proof fn one_way_to_list(ours: [Stretch], theirs: [Stretch]) {
+  require are_in_order(ours) and every it in ours { it.from < it.to and theirs.has(it) }
+  require are_in_order(theirs) and every it in theirs { it.from < it.to and ours.has(it) }
+  claim ours == theirs
+
+  if ours.size > 0 and theirs.size > 0 {
+    first_is_earliest(ours)
+    first_is_earliest(theirs)
+    prove ours[0] == theirs[0]
+    one_way_to_list(ours[1..], theirs[1..])
+  }
+}
+
+proof fn first_is_earliest(found: [Stretch]) {
+  require are_in_order(found) and every it in found { it.from < it.to }
+  claim every at in 1..found.size { found[0].from < found[at].from }
+
+  if found.size > 1 { first_is_earliest(found[1..]) }
 }

@@ -38,6 +38,13 @@ pub fn Scene.has(self, lead: Lead) -> Bool { @viewpoint == lead or @part(lead).a
 
 pub fn Scene.pays_off(self, setup: Scene) -> Bool { @setups.has(setup.id) }
 
+// The same scenes in the same order, whatever each of them pays off.
+pub spec fn differ_only_in_links(scenes: [Scene], others: [Scene]) -> Bool {
+  scenes.size == others.size and every at, scene in scenes {
+    identical(scene, Scene { ..others[at], setups: scene.setups })
+  }
+}
+
 // What to call the scene, on one line, even before it has a title.
 pub fn Scene.name(self) -> Text { one_line(@title, "Untitled scene") }
 

@@ -1,5 +1,5 @@
 // Who gets the pages.
-import ./scene { Lead, Scene }
+import ./scene { Lead, Scene, differ_only_in_links }
 
 // Words by whose eyes they're seen through.
 pub data Viewpoints { first: Int = 0, second: Int = 0, others: Int = 0 }
@@ -44,6 +44,19 @@ pub fn words_with(scenes: [Scene], leads: [Lead]) -> Int {
   claim result == scenes.filter(it => has_all(it, leads)).sum(it => Int(it.words))
 
   scenes.sum(scene => if leads.all(lead => scene.has(lead)) { Int(scene.words) } else { 0 })
+}
+
+// What the scenes pay off makes no difference to anyone's share.
+pub proof fn same_shares(
+  ours: Viewpoints,
+  theirs: Viewpoints,
+  order: [Scene],
+  other: [Scene],
+  leads: [Lead],
+) {
+  require differ_only_in_links(order, other)
+  require are_the_viewpoints(ours, order) and are_the_viewpoints(theirs, other)
+  claim ours == theirs and words_with(order, leads) == words_with(other, leads)
 }
 
 // To the nearest whole number, and 0 of a book that has no words.

@@ -1,9 +1,11 @@
 // Every figure that the page shows about the book as a whole.
 import ./book { Book }
-import ./pacing { Point, Stretch, arc, are_the_stretches, is_arc, stretches, word_count }
-import ./scene { Lead, Scene, SceneId }
+import ./pacing {
+  Point, Stretch, arc, are_the_stretches, is_arc, same_arc, same_stretches, stretches, word_count,
+}
+import ./scene { Lead, Scene, SceneId, differ_only_in_links }
 import ./setups { Flag, are_the_early_payoffs, early_payoffs }
-import ./shares { Viewpoints, are_the_viewpoints, viewpoints }
+import ./shares { Viewpoints, are_the_viewpoints, same_shares, viewpoints, words_with }
 import ./stage { as_read, read_earlier, reading_order }
 
 pub data Survey {
@@ -73,6 +75,41 @@ pub proof fn aside_counts_for_nothing(book: Book, other: Book) {
   claim if Survey.of(book) returns ours and Survey.of(other) returns theirs {
     identical(ours, theirs)
   }
+}
+
+// Emptying Set aside leaves the same scenes in the same order, with the same figures.
+pub proof fn emptying_changes_no_figure(book: Book, named: [SceneId], leads: [Lead]) {
+  claim if emptied(book, named) returns after
+      and Survey.of(book) returns was
+      and Survey.of(after) returns now {
+    differ_only_in_links(now.order, was.order)
+      and now.words == was.words
+      and now.first_arc == was.first_arc
+      and now.second_arc == was.second_arc
+      and now.apart == was.apart
+      and now.still == was.still
+      and now.viewpoints == was.viewpoints
+      and words_with(now.order, leads) == words_with(was.order, leads)
+  }
+
+  if emptied(book, named) returns after
+      and Survey.of(book) returns was
+      and Survey.of(after) returns now {
+    prove differ_only_in_links(now.order, was.order)
+    same_arc(now.first_arc, was.first_arc, now.order, was.order, :first, book.first.opening_trust)
+    same_arc(
+      now.second_arc, was.second_arc, now.order, was.order, :second, book.second.opening_trust,
+    )
+    same_stretches(now.apart, was.apart, now.order, was.order, :apart, book.long_stretch)
+    same_stretches(now.still, was.still, now.order, was.order, :still, book.long_stretch)
+    same_shares(now.viewpoints, was.viewpoints, now.order, was.order, leads)
+  }
+}
+
+spec fn emptied(book: Book, named: [SceneId]) -> Book {
+  var after = book
+  after.board.empty_aside(named)
+  after
 }
 
 pub fn Survey.arc_of(self, lead: Lead) -> [Point] {
