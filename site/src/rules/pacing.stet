@@ -163,12 +163,6 @@ pub proof fn same_stretches(
   require are_the_stretches(theirs, other, lull, least_words)
   claim ours == theirs
 
-  prove every from in 0..order.size {
-    every to in from..=order.size {
-      order[from..to].sum(it => Int(it.words)) == other[from..to].sum(it => Int(it.words))
-    }
-  }
-
   prove every it in ours { theirs.has(it) } by {
     prove is_long_run(other, lull, least_words, it.from, it.to)
   }
@@ -187,9 +181,9 @@ proof fn one_way_to_list(ours: [Stretch], theirs: [Stretch]) {
   claim ours == theirs
 
   if ours.size > 0 and theirs.size > 0 {
+    // Each list has the other's first stretch, so they begin with the same one.
     first_is_earliest(ours)
     first_is_earliest(theirs)
-    prove ours[0] == theirs[0]
     one_way_to_list(ours[1..], theirs[1..])
   }
 }

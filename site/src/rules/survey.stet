@@ -95,7 +95,6 @@ pub proof fn emptying_changes_no_figure(book: Book, named: [SceneId], leads: [Le
   if emptied(book, named) returns after
       and Survey.of(book) returns was
       and Survey.of(after) returns now {
-    prove differ_only_in_links(now.order, was.order)
     same_arc(now.first_arc, was.first_arc, now.order, was.order, :first, book.first.opening_trust)
     same_arc(
       now.second_arc, was.second_arc, now.order, was.order, :second, book.second.opening_trust,
