@@ -23,3 +23,41 @@ Each of these was seen, and is either a limit that README.md names or a fair cho
 6. **A paste can miss or mistake a title,** though the preview shows it. `Ann’s ball` doesn't match `Ann's ball`, nor `"I do"` a scene whose title has those quotes, so each adds a second scene. Under Pays off, "Letter; Kiss" links Letter and Kiss, and not the scene of that name.
 7. **With scenes but no word counts, the chart says "Add scenes to the stages below".** Paste only titles and trust into a new book to see it. What's missing is their lengths.
 8. **Two tabs that save in the same instant lose one change, with no message.** A script did it 20 times out of 20. One person at one keyboard hardly could.
+
+## 2027-01-09, again, at 53683d4
+
+**One bug found.** I read the code, and drove the released page in Chromium where the review above hadn't been. I tried:
+
+- Pressing a card's handle and then each line on the board, 37 times by mouse and 37 by an emulated finger.
+- A phone's size, upright and on its side: a long press, dragging to the edge, scrolling with a scene lifted, and the editor.
+- A 60-scene outline printed to PDF from dark mode, with a note that runs over three pages.
+- The downloaded outline in a real Markdown reader (Go's), with and without GitHub's extensions. 400 titles and notes of random marks all read back as typed, apart from spacing.
+- The browser's own Undo inside fields, across scenes and after a stage was moved or removed.
+- Blocked storage, a backup with a byte order mark, odd characters in notes, and titles that make awkward file names.
+- Long notes: 300 rows of 425,000 characters in all were previewed in 0.4 s, and a key then took 0.05 s.
+- 5,200 random clicks, drags and keys. Nothing broke, and the columns, the number of flags and the word count always matched what was saved.
+
+### Bug: pressing a green line puts the scene somewhere else
+
+"How it works" says to move a scene by pressing "its dotted handle and then its new place", and that green lines show where it can go. So the scene should land on the line that's pressed. SPEC.md has lifting show where a scene could go "without preceding its setup", so a green line should never raise a flag.
+
+**With a mouse, it goes to the foot of the column,** whichever of that column's lines is clicked.
+
+- On a first visit, at 1400 by 900, click the handle of "Rescuing the seal pup", and then the green line just below scene 7, where the page's notice suggests putting it. It should become scene 8. It becomes scene 11, and both long stretches are still there.
+- Take a book whose Meeting has Ball and Letter, and whose Middle has Voyage and Kiss, where Kiss pays off Letter. Click Letter's handle, and then the green line between Voyage and Kiss. Middle should read Voyage, Letter, Kiss, with no flag. It reads Voyage, Kiss, Letter, which is a place that was marked red, and Kiss is flagged as before its setup.
+
+**With a finger, it's often a row out, or doesn't move.** 22 of the 37 taps on a line went wrong. In that same book, at 390 by 800:
+
+- Tap Voyage's handle, and then the green line below Letter. Meeting should read Ball, Letter, Voyage. It reads Ball, Voyage, Letter.
+- Tap Voyage's handle, and then the green line above Kiss, which is where it is already. Nothing should change. Middle reads Kiss, Voyage.
+- Tap Letter's handle, and then the green line above Voyage. Letter should head Middle. It's let go, and stays in Meeting.
+
+The wrong move is saved with no warning, and Undo takes it back. Pressing a card, and not a line, gives the scene that card's row.
+
+### For the owner to decide
+
+These were seen too, and follow on from the eight above.
+
+9. **On a phone, scrolling the editor can change a lead's trust.** Open a scene, and swipe upward from a point on the right of Ann's slider. The sheet scrolls, and her shift goes from 0 to +4 and is saved. Chromium does that with any slider, but these two lie across the middle of a sheet that's taller than the screen.
+10. **A lead who is typed under "Who else appears" is taken for a stranger.** Leave "Bo appears" unticked in a scene of 7,000 words, and add "Bo" there. The card says "With Bo" and the outline "With Ann, Bo", while "Worth a look" says "Apart for 7,000 words". A pasted list takes that same name for the lead.
+11. **Web addresses in notes get backslashes in the Markdown outline.** `https://en.wikipedia.org/wiki/Regency_era` is written with `Regency\_era`, and `&` and `#` fare the same. A reader shows the right text, as README.md promises. But one that makes links of addresses linked only as far as `/wiki/Regency`, and an address that's copied from the file itself is wrong.
