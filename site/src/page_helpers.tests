@@ -1,6 +1,6 @@
 // What the page tests share. Their figures are worked out by hand from `small_book`.
 import json
-import test_tabs { BrowserTab, css, open_tab }
+import test_tabs { BrowserTab, css, open_blank_tab, open_tab }
 import ./rules/board { Board }
 import ./rules/book { Book, Person }
 import ./rules/scene { Lead, Part, Scene }
@@ -80,6 +80,21 @@ pub fn small_book() -> Book {
   }
 }
 
+// The small book's five scenes and their links, with both leads in each, someone else's viewpoint,
+// no shifts and nothing set aside.
+pub fn plain_book() -> Book {
+  stages = small_book().board.stages.map(stage => Stage {
+    ..stage,
+    scenes: stage.scenes.map(it => Scene { id: it.id, title: it.title, words: it.words, setups: it.setups }),
+  })
+
+  Book {
+    first: Person { name: "Ann" },
+    second: Person { name: "Bo" },
+    board: Board.of(stages, []) else panic("an id repeats"),
+  }
+}
+
 // The small book, with Gale set aside below Dream.
 pub fn book_with_gale() -> Book {
   var book = small_book()
@@ -102,6 +117,16 @@ pub fn tangled_book() -> Book {
 
 pub fn open_book(book: Book = small_book()) -> BrowserTab {
   tab = open_tab("/")
+  tab.store(:unsent, "book", json.encode(book))
+  tab.reload()
+  tab
+}
+
+pub fn open_on_phone(book: Book, height: Int = 800) -> BrowserTab {
+  tab = open_blank_tab()
+  tab.add_touch_screen()
+  tab.resize(390, height)
+  tab.visit("/")
   tab.store(:unsent, "book", json.encode(book))
   tab.reload()
   tab

@@ -1,0 +1,111 @@
+// Pressing a card's handle and then a line. Each press is at a place on the screen, whatever
+// element is there.
+import test_tabs { BrowserTab, css, open_tab, wait }
+import ./page_helpers { open_book, open_on_phone, plain_book, saved, titles }
+import ./rules/book { Book }
+
+with test_tabs
+
+type Pointer = mouse | finger
+
+fn open_for(pointer: Pointer, book: Book) -> BrowserTab {
+  if pointer == :finger { return open_on_phone(book) }
+  tab = open_book(book)
+  tab.resize(1400, 900)
+  tab
+}
+
+fn press_handle(tab: BrowserTab, pointer: Pointer, title: Str) {
+  if pointer == :finger { tab.tap("Move {title}") } else { tab.click("Move {title}") }
+  wait(1s)
+}
+
+// `x` and `y` are from the top left corner of the column.
+fn press_at(tab: BrowserTab, pointer: Pointer, column: Str, x: F64, y: F64) {
+  if pointer == :finger {
+    tab.finger_down(column, x, y)
+    tab.finger_up()
+  } else {
+    tab.point_at(column, x, y)
+    tab.pointer_down()
+    tab.pointer_up()
+  }
+
+  wait(1s)
+}
+
+fn column_named(name: Str) -> Text { css(".stage[aria-label='{name}']") }
+
+// Presses one of a stage's lines, which are counted from the top.
+fn press_line(tab: BrowserTab, pointer: Pointer, stage: Str, line: Size) {
+  frame = tab.bounding_box(column_named(stage))
+  box = tab.bounding_boxes(css(".stage[aria-label='{stage}'] .gap"))[line]
+  press_at(tab, pointer, column_named(stage), frame.width / 2.0, box.y + box.height / 2.0 - frame.y)
+}
+
+test "a click on a green line puts the scene there, in one step of Undo" {
+  set_time_limit(2m)
+  tab = open_for(:mouse, plain_book())
+  press_handle(tab, :mouse, "Letter")
+  press_line(tab, :mouse, "Middle", 1)
+  expect titles(tab, "Meeting") == ["Ball"]
+    and titles(tab, "Middle") == ["Voyage", "Letter", "Kiss"]
+  expect tab.count(css(".flag, .gap, dialog")) == 0 and tab.is_focused("Move Letter")
+  expect tab.has_text(css("body"), "Dropped Letter, 2 of 3 in Middle.")
+  tab.click("Undo")
+  expect saved(tab) == plain_book() and tab.is_disabled("Undo")
+}
+
+test "a click on a red line puts the scene there too, and raises the flag" {
+  set_time_limit(2m)
+  tab = open_for(:mouse, plain_book())
+  press_handle(tab, :mouse, "Letter")
+  press_line(tab, :mouse, "Reunion", 0)
+  expect titles(tab, "Reunion") == ["Letter", "Vows"]
+  expect tab.texts(css("[data-scene='4'] .flag")) == ["Before its setup, “Letter”"]
+}
+
+test "an empty stage's line takes the scene" {
+  set_time_limit(2m)
+  pointer = each(Pointer.all)
+  var book = plain_book()
+  book.board.add_stage(1)
+  tab = open_for(pointer, book)
+  press_handle(tab, pointer, "Letter")
+  press_line(tab, pointer, "Untitled stage", 0)
+  expect titles(tab, "Untitled stage") == ["Letter"] and tab.count(css(".flag")) == 0
+}
+
+test "a tap on a line puts the scene there" {
+  set_time_limit(2m)
+  (title, stage, line, order) = each(
+    ("Voyage", "Meeting", 2, "Ball Letter Voyage"),
+    ("Letter", "Middle", 0, "Letter Voyage Kiss"),
+    ("Ball", "Meeting", 1, "Letter Ball"),
+  )
+  tab = open_for(:finger, plain_book())
+  press_handle(tab, :finger, title)
+  press_line(tab, :finger, stage, line)
+  expect titles(tab, stage).join(" ") == order and tab.count(css(".gap, dialog")) == 0
+}
+
+test "the line where the scene already is changes nothing" {
+  set_time_limit(2m)
+  pointer = each(Pointer.all)
+  tab = open_for(pointer, plain_book())
+  press_handle(tab, pointer, "Voyage")
+  press_line(tab, pointer, "Middle", 0)
+  expect saved(tab) == plain_book() and tab.is_disabled("Undo") and tab.count(css(".gap")) == 0
+}
+
+test "the sample's seal pup lands just below scene 7" {
+  set_time_limit(2m)
+  tab = open_tab("/")
+  tab.resize(1400, 900)
+  press_handle(tab, :mouse, "Rescuing the seal pup")
+  column = css(".stage", showing: "In the harbour archive")
+  card = tab.bounding_box(css(".scene", showing: "In the harbour archive"))
+  press_at(tab, :mouse, column, 100.0, card.y + card.height + 5.0 - tab.bounding_box(column).y)
+  expect tab.texts(css(".scene h3"))[6..8]
+    == ["7 In the harbour archive", "8 Rescuing the seal pup"]
+}
