@@ -1,6 +1,8 @@
 // Pressing a card's handle and then a line. Each press is at a place on the screen, whatever
 // element is there.
-import test_tabs { BrowserTab, css, open_tab, wait }
+import random
+import test_tabs { BoundingBox, BrowserTab, css, open_tab, wait }
+import ./model { drawn_book }
 import ./page_helpers { open_book, open_on_phone, plain_book, saved, titles }
 import ./rules/book { Book }
 
@@ -108,4 +110,64 @@ test "the sample's seal pup lands just below scene 7" {
   press_at(tab, :mouse, column, 100.0, card.y + card.height + 5.0 - tab.bounding_box(column).y)
   expect tab.texts(css(".scene h3"))[6..8]
     == ["7 In the harbour archive", "8 Rescuing the seal pup"]
+}
+
+data ShownCard { title: Text, box: BoundingBox }
+
+// A column's cards from the top. A carried card stays where it was in the document, so this goes by
+// the screen.
+fn shown_cards(tab: BrowserTab, column: Str) -> List<ShownCard> {
+  (names, boxes) = (tab.texts(css(".scene .title")), tab.bounding_boxes(css(".sortable-row")))
+  frame = tab.bounding_box(column_named(column))
+  var cards = List.filled_by(names.size, at => ShownCard { title: names[at], box: boxes[at] })
+  cards.retain(card => frame.x <= card.box.x < frame.x + frame.width)
+  cards.sort_with((a, b) => a.box.y < b.box.y)
+  cards
+}
+
+// The top and bottom of the space that has this many cards above it. At either end of a column,
+// that's just the line.
+fn space_at(cards: [ShownCard], above: Size) -> (F64, F64) {
+  if above == 0 { return (cards[0].box.y - 5.0, cards[0].box.y) }
+  top = cards[above - 1].box.y + cards[above - 1].box.height
+  (top, cards.get(above)?.box.y else (top + 7.0))
+}
+
+fn titles_by_column(book: Book) -> List<List<Text>> {
+  columns = book.board.stages.map(stage => stage.scenes) + [book.board.aside]
+  columns.map(scenes => scenes.map(scene => scene.title))
+}
+
+test "a press anywhere between the cards leaves those above it above the scene, and the rest below" {
+  set_time_limit(3m)
+  (pointer, seed) = (each(Pointer.all), each(0..8))
+  var dice = random.new(u64(seed)), book = drawn_book(seed)
+  names = book.board.stages.map(stage => stage.name) + ["Set aside"]
+  tab = open_for(pointer, book)
+  tab.resize(1400, 3000)
+  tab.set_reduced_motion(true)
+  for _ in 0..6 {
+    scenes = model.order(book) + book.board.aside
+    title = scenes[dice.below(scenes.size)].title
+    press_handle(tab, pointer, title)
+    for _ in 0..dice.below(3) { tab.press(["up", "down", "left", "right"][dice.below(4)]) }
+    wait(1s)
+
+    filled = names.filter(name => not shown_cards(tab, name).is_empty())
+    column = filled[dice.below(filled.size)]
+    cards = shown_cards(tab, column)
+    above = dice.below(cards.size + 1)
+    (top, bottom) = space_at(cards, above)
+    frame = tab.bounding_box(column_named(column))
+    x = [7.0, frame.width / 2.0, frame.width - 7.0][dice.below(3)]
+    y = [top + 1.0, (top + bottom) / 2.0, bottom - 1.0][dice.below(3)]
+    press_at(tab, pointer, column_named(column), x, y - frame.y)
+
+    shown = cards.map(card => card.title)
+    var expected = titles_by_column(book).map(titles => titles.filter(it => it != title))
+    expected[names.find(column) else panic("it's one of them")] =
+      shown[..above].filter(it => it != title) + [title] + shown[above..].filter(it => it != title)
+    book = saved(tab) else panic("the book was saved")
+    expect titles_by_column(book) == expected and tab.count(css(".lifted, dialog")) == 0
+  }
 }
