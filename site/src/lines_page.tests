@@ -22,13 +22,14 @@ fn press_handle(tab: BrowserTab, pointer: Pointer, title: Str) {
   wait(1s)
 }
 
-// `x` and `y` are from the top left corner of the column.
-fn press_at(tab: BrowserTab, pointer: Pointer, column: Str, x: F64, y: F64) {
+// `x` and `y` are from the window's top left corner.
+fn press_at(tab: BrowserTab, pointer: Pointer, x: F64, y: F64) {
+  board = tab.bounding_box(css(".board"))
   if pointer == :finger {
-    tab.finger_down(column, x, y)
+    tab.finger_down(css(".board"), x - board.x, y - board.y)
     tab.finger_up()
   } else {
-    tab.point_at(column, x, y)
+    tab.point_at(css(".board"), x - board.x, y - board.y)
     tab.pointer_down()
     tab.pointer_up()
   }
@@ -40,9 +41,8 @@ fn column_named(name: Str) -> Text { css(".stage[aria-label='{name}']") }
 
 // Presses one of a stage's lines, which are counted from the top.
 fn press_line(tab: BrowserTab, pointer: Pointer, stage: Str, line: Size) {
-  frame = tab.bounding_box(column_named(stage))
   box = tab.bounding_boxes(css(".stage[aria-label='{stage}'] .gap"))[line]
-  press_at(tab, pointer, column_named(stage), frame.width / 2.0, box.y + box.height / 2.0 - frame.y)
+  press_at(tab, pointer, box.x + box.width / 2.0, box.y + box.height / 2.0)
 }
 
 test "a click on a green line puts the scene there, in one step of Undo" {
@@ -105,9 +105,8 @@ test "the sample's seal pup lands just below scene 7" {
   tab = open_tab("/")
   tab.resize(1400, 900)
   press_handle(tab, :mouse, "Rescuing the seal pup")
-  column = css(".stage", showing: "In the harbour archive")
   card = tab.bounding_box(css(".scene", showing: "In the harbour archive"))
-  press_at(tab, :mouse, column, 100.0, card.y + card.height + 5.0 - tab.bounding_box(column).y)
+  press_at(tab, :mouse, card.x + 100.0, card.y + card.height + 5.0)
   expect tab.texts(css(".scene h3"))[6..8]
     == ["7 In the harbour archive", "8 Rescuing the seal pup"]
 }
@@ -146,6 +145,7 @@ test "a press anywhere between the cards leaves those above it above the scene, 
   tab = open_for(pointer, book)
   tab.resize(1400, 3000)
   tab.set_reduced_motion(true)
+  tab.set_frame_rate(4)
   for _ in 0..6 {
     scenes = model.order(book) + book.board.aside
     title = scenes[dice.below(scenes.size)].title
@@ -161,7 +161,7 @@ test "a press anywhere between the cards leaves those above it above the scene, 
     frame = tab.bounding_box(column_named(column))
     x = [7.0, frame.width / 2.0, frame.width - 7.0][dice.below(3)]
     y = [top + 1.0, (top + bottom) / 2.0, bottom - 1.0][dice.below(3)]
-    press_at(tab, pointer, column_named(column), x, y - frame.y)
+    press_at(tab, pointer, frame.x + x, y)
 
     shown = cards.map(card => card.title)
     var expected = titles_by_column(book).map(titles => titles.filter(it => it != title))

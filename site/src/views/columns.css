@@ -1,4 +1,5 @@
 .board {
+  --card-gap: 0.55rem;
   position: relative;
   display: grid;
   grid-auto-flow: column;
@@ -36,7 +37,7 @@ button.hint { height: 3.5rem; border: 1px dashed var(--input); }
 .cards {
   flex: 1;
   align-content: start;
-  gap: 0.55rem;
+  gap: var(--card-gap);
   min-height: 5rem;
   padding: 0.35rem 0.35rem 0.8rem;
 }

@@ -4,13 +4,13 @@ import ../desk
 import ../editing
 import ../lifting
 import ./card { Card }
-import ./landing_marks { Advice, CardMarks, EmptyStageMark }
+import ./landing_marks { Advice, CardMarks, EmptyStageMark, listen_to_spaces }
 import ./stage_header { AsideHeader, StageHeader, add_stage }
 
 pub view Columns() {
   live board = lifting.book.board
 
-  <section class="board" aria-label="Scene board">
+  <section class="board" aria-label="Scene board" on.mount={listen_to_spaces()}>
     for at, stage in @board.stages key at {
       <section class="stage" aria-label={stage.heading()}>
         <StageHeader at={at} stage={stage}/>
