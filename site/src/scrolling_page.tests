@@ -1,4 +1,5 @@
 // Scrolling never changes the book, and a finger can still work a slider.
+import random
 import test_tabs { BrowserTab, css }
 import ./page_helpers { open_on_phone, plain_book, saved }
 
@@ -43,5 +44,49 @@ test "a swipe from a trust slider scrolls the editor and changes nothing, but a 
   expect shifts_of_letter(tab) == [4, 0]
   tab.tap("Done")
   tab.tap("Undo")
+  expect saved(tab) == plain_book() and tab.is_disabled("Undo")
+}
+
+// It finds the controls for itself, so it covers any that's added to a sheet later.
+test "a swipe up or down from any control of a sheet changes nothing" {
+  set_time_limit(3m)
+  (opener, seed) = (each(css("[data-scene='4']"), "Your book"), each(0..2))
+  (sheet, controls) = (css("dialog"), css("dialog :is(input, select, textarea, button)"))
+  var dice = random.new(u64(seed))
+  tab = open_on_phone(plain_book(), height: 500)
+  tab.tap(opener)
+  shown = tab.screen()
+  for at in 0..tab.bounding_boxes(controls).size {
+    tab.scroll_by(sheet, 0.0, tab.bounding_boxes(controls)[at].y - 250.0)
+    (box, frame) = (tab.bounding_boxes(controls)[at], tab.bounding_box(sheet))
+    x = box.x - frame.x + box.width * [0.1, 0.35, 0.9][dice.below(3)]
+    y = box.y - frame.y + box.height / 2.0
+    tab.finger_down(sheet, x, y)
+    tab.finger_move(
+      sheet,
+      x + F64(dice.below(61) - 30),
+      if y > 250.0 { y - 150.0 } else { y + 150.0 },
+    )
+    tab.finger_up()
+    expect saved(tab) == plain_book() and tab.screen() == shown
+  }
+
+  tab.press("escape")
+  expect tab.is_disabled("Undo")
+}
+
+test "a swipe across the board changes nothing, even from a line while a scene is lifted" {
+  set_time_limit(3m)
+  (right, down) = each((0.0, -150.0), (-150.0, 0.0))
+  tab = open_on_phone(plain_book())
+  is_lifted = each(false, true)
+  if is_lifted { tab.tap("Move Voyage") }
+  swipe(
+    tab,
+    css(if is_lifted { "[data-scene='2'] ~ .gap" } else { "[data-scene='2']" }),
+    0.9,
+    right,
+    down,
+  )
   expect saved(tab) == plain_book() and tab.is_disabled("Undo")
 }
