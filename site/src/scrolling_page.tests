@@ -1,6 +1,7 @@
 // Scrolling never changes the book, and a finger can still work a slider.
 import random
 import test_tabs { BrowserTab, css }
+import ./model
 import ./page_helpers { open_on_phone, plain_book, saved }
 
 with test_tabs
@@ -89,4 +90,47 @@ test "a swipe across the board changes nothing, even from a line while a scene i
     down,
   )
   expect saved(tab) == plain_book() and tab.is_disabled("Undo")
+}
+
+test "a finger sets any shift by sliding, and sees it before it lifts" {
+  set_time_limit(3m)
+  tab = open_on_phone(plain_book())
+  tab.tap(css("[data-scene='2']"))
+  box = tab.bounding_box(ann_slider)
+  for shift in -5..=5 {
+    touch(tab, ann_slider, if shift < 0 { 0.9 } else { 0.1 })
+
+    // The thumb is 16 pixels wide, and stays inside the slider.
+    tab.finger_move(ann_slider, 8.0 + (box.width - 16.0) * F64(shift + 5) / 10.0, box.height / 2.0)
+    expect tab.texts(css(".lead-fields b")) == [model.signed(shift), "0"]
+    tab.finger_up()
+    expect shifts_of_letter(tab) == [shift, 0]
+  }
+}
+
+test "after a swipe or an interrupted touch, the keys and the mouse still set a shift at once" {
+  set_time_limit(2m)
+  tab = open_on_phone(plain_book())
+  tab.tap(css("[data-scene='2']"))
+  if each(false, true) {
+    swipe(tab, ann_slider, 0.86, 0.0, -150.0)
+  } else {
+    touch(tab, ann_slider, 0.86)
+    tab.cancel_touch()
+  }
+
+  tab.press_in(ann_slider, "left")
+  expect shifts_of_letter(tab) == [-1, 0]
+  tab.point_at(ann_slider, tab.bounding_box(ann_slider).width - 4.0, 8.0)
+  tab.pointer_down()
+  expect shifts_of_letter(tab) == [5, 0]
+}
+
+test "a finger sets the opening trust and the length of a long stretch" {
+  set_time_limit(2m)
+  tab = open_on_phone(plain_book())
+  tab.tap("Your book")
+  swipe(tab, "Bo’s opening trust", 0.5, -150.0, 0.0)
+  swipe(tab, "Length of a long stretch", 0.5, -190.0, 0.0)
+  expect saved(tab)?.second.opening_trust == -10 and saved(tab)?.long_stretch == 500
 }

@@ -9,6 +9,7 @@ import ../rules/book { Book }
 import ../rules/scene { Lead }
 import ../rules/wording { signed, words_text }
 import ../sample
+import ./slider { Slider }
 
 pub view BookSheet(on.close) {
   <dialog.Sheet side={:right} class="side-sheet" aria-label="Your book" on.close={on.close()}>
@@ -26,16 +27,16 @@ pub view BookSheet(on.close) {
         for lead in Lead.all { <LeadFields lead={lead}/> }
       </div>
       <div class="limit">
-        <p>"Point out any lull that lasts " <b>{words_text(desk.book.long_stretch)}</b></p>
-        <input
-          type="range"
+        <Slider
           aria-label="Length of a long stretch"
           min="500"
           max="30000"
           step="500"
-          value={desk.book.long_stretch}
-          on.input={desk.change(it => it.long_stretch = value, field: "long stretch")}
-        />
+          current={desk.book.long_stretch}
+          on.set={desk.change(it => it.long_stretch = value, field: "long stretch")}
+        >
+          view caption(words) { "Point out any lull that lasts " <b>{words_text(words)}</b> }
+        </Slider>
       </div>
       <button type="button" on.click={commands.run(:show(:paste))}>
         <Icon name={icons.clipboard_paste}/>"Paste a scene list"
@@ -58,18 +59,18 @@ view LeadFields(lead: Lead) {
         on.input={desk.change(it => it.person(lead).name = copy value, field: "{lead.name} name")}
       />
     </label>
-    <p><span>"Trust on page one"</span><b>{signed(@person.opening_trust)}</b></p>
-    <input
-      type="range"
+    <Slider
       aria-label="{desk.book.name_of(lead)}’s opening trust"
       min="-10"
       max="10"
-      value={@person.opening_trust}
-      on.input={desk.change(
+      current={@person.opening_trust}
+      on.set={desk.change(
         it => it.person(lead).opening_trust = value,
         field: "{lead.name} trust",
       )}
-    />
+    >
+      view caption(trust) { <span>"Trust on page one"</span><b>{signed(trust)}</b> }
+    </Slider>
   </div>
 }
 

@@ -8,6 +8,7 @@ import ../rules/scene { Lead, Scene, Words }
 import ../rules/wording { signed }
 import ./chart { trust_after }
 import ./scene_links { CastField, SetupsField }
+import ./slider { Slider }
 
 pub view SceneEditor() {
   scene = editing.scene else return
@@ -145,7 +146,6 @@ view ViewpointField(scene: Scene) {
 
 view PartFields(scene: Scene, lead: Lead) {
   live name = desk.book.name_of(lead)
-  live shift = scene.part(lead).shift
 
   <div class="lead-fields tone-{lead.name}">
     <label>
@@ -157,19 +157,19 @@ view PartFields(scene: Scene, lead: Lead) {
       />
       "{@name} appears"
     </label>
-    <p><span>{describe_shift(@shift)}</span><b>{signed(@shift)}</b></p>
-    <input
-      type="range"
+    <Slider
       aria-label="Change in {@name}’s trust"
       min="-5"
       max="5"
-      value={@shift}
-      on.input={desk.change_scene(
+      current={scene.part(lead).shift}
+      on.set={desk.change_scene(
         scene.id,
         it => it.part(lead).shift = value,
         field: "{lead.name} shift",
       )}
-    />
+    >
+      view caption(shift) { <span>{describe_shift(shift)}</span><b>{signed(shift)}</b> }
+    </Slider>
   </div>
 }
 
