@@ -100,6 +100,9 @@ html, body { background: var(--paper); }
   white-space: pre-line;
 }
 
+/* A toast may quote whatever the author typed. */
+.toast { overflow-wrap: anywhere; }
+
 /* In its usual corner, a toast would cover a scene list's "Apply". */
 .pasting .toasts { --toasts-inset: 1rem 1rem auto auto; }
 

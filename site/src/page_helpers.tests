@@ -85,7 +85,12 @@ pub fn small_book() -> Book {
 pub fn plain_book() -> Book {
   stages = small_book().board.stages.map(stage => Stage {
     ..stage,
-    scenes: stage.scenes.map(it => Scene { id: it.id, title: it.title, words: it.words, setups: it.setups }),
+    scenes: stage.scenes.map(it => Scene {
+      id: it.id,
+      title: it.title,
+      words: it.words,
+      setups: it.setups,
+    }),
   })
 
   Book {

@@ -1,8 +1,9 @@
 // A setup that's typed under "Pays off" is linked, or the author is told that it wasn't.
+import json
 import random
 import test_tabs { BrowserTab, css, role }
 import ./model { drawn_book }
-import ./page_helpers { open_book, open_scene, plain_book, saved }
+import ./page_helpers { open_book, open_on_phone, open_scene, plain_book, saved }
 import ./rules/book { Book }
 
 with test_tabs
@@ -26,7 +27,8 @@ fn with_vows_as(title: Str) -> Book {
 }
 
 fn warnings(tab: BrowserTab) -> List<Text> {
-  tab.texts(css(".toast, .not-linked")).filter(text => text.contains("no setup was added"))
+  notices = tab.texts(css(".toast, .not-linked")).map(text => text.replace(" ×", ""))
+  notices.filter(text => text.contains("no setup was added"))
 }
 
 test "a whole title is linked to the scene that it was typed for, in one step of Undo" {
@@ -61,6 +63,90 @@ test "a title that two scenes have links neither, and the page says so" {
   tab.click("Done")
   expect saved(tab) == book
   expect warnings(tab) == ["2 other scenes are titled “Kiss”, so no setup was added to “Ball”."]
+}
+
+test "a title that was linked leaves the field, so taking its chip off is the end of it" {
+  tab = type_for_ball(plain_book(), "kiss")
+  tab.press("tab")
+  expect tab.value("Pays off") == "" and tab.is_focused("Notes")
+  tab.click("Remove: 4. Kiss")
+  tab.click("Done")
+  expect saved(tab) == plain_book() and warnings(tab).is_empty()
+}
+
+test "text that wasn't linked stays in the field, and its warning goes once it's corrected" {
+  tab = type_for_ball(plain_book(), "Kis")
+  tab.press("tab")
+  expect tab.value("Pays off") == "Kis" and warnings(tab).size == 1
+  tab.type("Pays off", each("Kiss", "", "  "))
+  is_blank = tab.value("Pays off").is_blank()
+  tab.press("tab")
+  tab.click("Done")
+  expect saved(tab)?.board.scene(1)?.setups == if is_blank { [] } else { [4] }
+  expect warnings(tab).is_empty()
+}
+
+test "taking off another setup doesn't lose what was typed" {
+  tab = type_for_ball(with_setups_of_ball(plain_book(), [2]), "kiss")
+  tab.click("Remove: 2. Letter")
+  tab.click("Done")
+  expect saved(tab) == with_setups_of_ball(plain_book(), [4])
+}
+
+test "the list offers a scene whose title would be linked" {
+  tab = type_for_ball(with_vows_as("The vows"), "the  vows ")
+  expect tab.texts(css("[role=option]")) == ["5. The vows"]
+}
+
+test "a scene that's deleted and taken back has the setup that was typed" {
+  tab = type_for_ball(plain_book(), "kiss")
+  tab.click("Delete scene")
+  expect saved(tab)?.board.scene(1) is none and warnings(tab).is_empty()
+  tab.click("Take it back")
+  expect saved(tab) == with_setups_of_ball(plain_book(), [4])
+}
+
+test "Done keeps a name that was typed but not entered" {
+  tab = open_book(plain_book())
+  open_scene(tab, 1)
+  tab.type("Who else appears", "Aunt Vi")
+  tab.click("Done")
+  expect tab.texts(css(".cast")) == ["With Aunt Vi"]
+}
+
+const book_changed = "The book changed as you typed “kiss”, so no setup was added to “Ball”."
+
+test "the author is told if another tab deletes the scene while she's typing" {
+  tab = type_for_ball(plain_book(), "kiss")
+  var theirs = plain_book()
+  theirs.board.delete(1)
+  tab.store(:unsent, "book", json.encode(theirs))
+  expect tab.count(css("dialog")) == 0 and warnings(tab) == [book_changed] and saved(tab) == theirs
+}
+
+test "a tab that has missed a save links nothing, and says so" {
+  tab = type_for_ball(plain_book(), "kiss")
+  theirs = with_vows_as("Theirs")
+  tab.store(:unsent, "book", json.encode(theirs), is_heard: false)
+  tab.click("Done")
+  expect saved(tab) == theirs and warnings(tab) == [book_changed]
+}
+
+test "on a phone, one tap on Done links the title, or shows the whole warning" {
+  set_time_limit(2m)
+  typed = each("kiss", "Kis".repeat(40))
+  tab = open_on_phone(plain_book())
+  tab.tap(css("[data-scene='1']"))
+  tab.type("Pays off", typed)
+  tab.tap("Done")
+  expect tab.count(css("dialog")) == 0
+  if typed == "kiss" {
+    expect saved(tab) == with_setups_of_ball(plain_book(), [4])
+  } else {
+    box = tab.bounding_box(css(".toast"))
+    expect box.x >= 0.0 and box.x + box.width <= 390.0 and box.y + box.height <= 800.0
+    expect warnings(tab).size == 1 and not tab.overflows_horizontally(css(".toast"))
+  }
 }
 
 type Exit = done | next_scene | escape | enter | tab_key | other_field | outside

@@ -35,7 +35,9 @@ pub view BookSheet(on.close) {
           current={desk.book.long_stretch}
           on.set={desk.change(it => it.long_stretch = value, field: "long stretch")}
         >
-          view caption(words) { "Point out any lull that lasts " <b>{words_text(words)}</b> }
+          view caption(words) {
+            "Point out any lull that lasts " <b>{words_text(words)}</b>
+          }
         </Slider>
       </div>
       <button type="button" on.click={commands.run(:show(:paste))}>
@@ -64,10 +66,7 @@ view LeadFields(lead: Lead) {
       min="-10"
       max="10"
       current={@person.opening_trust}
-      on.set={desk.change(
-        it => it.person(lead).opening_trust = value,
-        field: "{lead.name} trust",
-      )}
+      on.set={desk.change(it => it.person(lead).opening_trust = value, field: "{lead.name} trust")}
     >
       view caption(trust) { <span>"Trust on page one"</span><b>{signed(trust)}</b> }
     </Slider>

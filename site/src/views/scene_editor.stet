@@ -1,10 +1,11 @@
 // The sheet in which a scene is written. Each change is saved as it's made, so there's no draft to
 // lose, and the arcs move behind the sheet.
+import browser
 import icons { Icon }
 import widgets/dialog
 import ../desk
 import ../editing
-import ../rules/scene { Lead, Scene, Words }
+import ../rules/scene { Lead, Scene, SceneId, Words }
 import ../rules/wording { signed }
 import ./chart { trust_after }
 import ./scene_links { CastField, SetupsField }
@@ -15,7 +16,7 @@ pub view SceneEditor() {
 
   <dialog.Sheet side={:right} class="side-sheet" aria-label="Scene" on.close={leave()}>
     <Heading scene={scene}/>
-    <form key={scene.id} on.submit={editing.close()}>
+    <form key={scene.id} on.submit={leave()}>
       <label>
         "Title"
         <input
@@ -42,8 +43,10 @@ pub view SceneEditor() {
           on.input={desk.change_scene(scene.id, it => it.notes = copy value, field: "notes")}
         ></textarea>
       </label>
-      <footer>
-        <button type="button" class="ghost danger" on.click={editing.delete(scene.id)}>
+      // These take the focus only once they're clicked. Leaving "Pays off" can add a flag or a
+      // warning, which would move them from under the press.
+      <footer on.mousedown.prevent={}>
+        <button type="button" id="delete-scene" class="ghost danger" on.click={delete(scene.id)}>
           <Icon name={icons.trash_2}/>"Delete scene"
         </button>
         <button class="primary">"Done"</button>
@@ -52,14 +55,23 @@ pub view SceneEditor() {
   </dialog.Sheet>
 }
 
-// A name that's half entered is saved when its field loses the focus, which it never would if the
-// sheet went first.
+// A name or a setup that's half entered is saved when its field loses the focus, which it never
+// would if the sheet went first.
 action leave() {
   skip if running
 
   Window.focus("scene-heading")
   await next_draw()
   editing.close()
+}
+
+// Whatever is half entered is saved first, so that "Take it back" brings that back too.
+action delete(id: SceneId) {
+  skip if running
+
+  document.element("button#delete-scene").focus()
+  await next_draw()
+  editing.delete(id)
 }
 
 view Heading(scene: Scene) {
@@ -168,7 +180,9 @@ view PartFields(scene: Scene, lead: Lead) {
         field: "{lead.name} shift",
       )}
     >
-      view caption(shift) { <span>{describe_shift(shift)}</span><b>{signed(shift)}</b> }
+      view caption(shift) {
+        <span>{describe_shift(shift)}</span><b>{signed(shift)}</b>
+      }
     </Slider>
   </div>
 }

@@ -1,8 +1,13 @@
 // The editor's fields that tie a scene to other people and to other scenes.
+import browser
 import text_search
 import widgets/combobox { MultiSelect, Option }
+import widgets/toasts
 import ../desk
+import ../rules/names { key_of }
 import ../rules/scene { Scene }
+import ../rules/typed_setup { others_titled }
+import ../typing
 import ./card { Flags }
 
 // Anyone who appears in another scene is offered, so that each name is spelled one way.
@@ -31,7 +36,12 @@ pub view CastField(scene: Scene) {
 
 pub view SetupsField(scene: Scene) {
   var search = ""
+  var warning: Text? = none  // Why the text that was left in the field wasn't linked.
+  var links_typed = 0
   live others = desk.book.board.all_scenes().filter(it => it.id != scene.id)
+  live named = others_titled(desk.book.board, scene.id, @search)
+  live offered =
+    @others.filter(it => @named.has(it) or text_search.contains(scene_option(it).label, @search))
   live payoffs = @others.filter(it => it.pays_off(scene)).map(it => scene_option(it).label)
 
   fn save(chosen: [Option]) {
@@ -39,22 +49,54 @@ pub view SetupsField(scene: Scene) {
     desk.change_scene(scene.id, it => it.setups = copy setups)
   }
 
-  <div class="field">
+  fn link_typed() {
+    if key_of(@search) == "" { return }
+    @warning = typing.link_setup(scene, @search)
+    if @warning is none {
+      @search = ""
+      @links_typed += 1
+    }
+  }
+
+  // The field may go without losing the focus first, as when another tab deletes the scene. And its
+  // warning has to outlast it.
+  task finish_with_the_scene {
+    on_exit(() => {
+      if @warning is none { link_typed() }
+      if @warning is some(text) { toasts.show(text, kind: :warning, duration: 10s) }
+    })
+
+    await until false
+  }
+
+  <div class="field" on.focusout={if leaves_the_field(event.handle) { link_typed() }}>
     <label for="setups">"Pays off"</label>
+    // A MultiSelect keeps its own text, so it's emptied by being drawn afresh.
     <MultiSelect
+      key={@links_typed}
       id="setups"
       placeholder="Choose a setup"
       no_options="No other scene has that title."
       chosen={@others.filter(it => scene.pays_off(it)).map(it => scene_option(it))}
-      options={matching(@others.map(it => scene_option(it)), @search)}
-      on.search={@search = value}
+      options={@offered.map(it => scene_option(it))}
+      on.search={
+        @search = value
+        @warning = none
+      }
       on.change={save(value)}
     />
+    if @warning is some(text) { <small class="not-linked" role="alert">{text}</small> }
     <Flags scene={scene}/>
     if not @payoffs.is_empty() {
       <small class="sets-up">"Sets up {@payoffs.join(" · ")}"</small>
     }
   </div>
+}
+
+// The focus can also move between the field's text and its chips.
+fn leaves_the_field(focusout: EventHandle) -> Bool {
+  next = browser.event_of(focusout)?.as<FocusEvent>()?.related_target?.as<Element>()
+  next?.closest(".field:has(#setups)") is none
 }
 
 fn person_option(name: Str) -> Option { Option { value: name, label: name } }
