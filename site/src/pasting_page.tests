@@ -2,7 +2,7 @@
 import json
 import test_tabs { BrowserTab, css, open_tab, role, wait }
 import ./page_helpers {
-  book_with_gale, card, open_book, open_scene, paste, saved, small_book, tabbed, titles,
+  book_with_gale, card, open_book, open_scene, paste, plain_book, saved, small_book, tabbed, titles,
 }
 import ./rules/book { Book }
 
@@ -241,6 +241,36 @@ test "the viewpoint, who appears and each lead's trust are shown old and new" {
     "4. Kiss|Ann trust|+3|0",
     "4. Kiss|Bo trust|+4|−5",
   ]
+}
+
+test "the preview says that a lead whose name has a comma will be absent" {
+  var book = plain_book()
+  book.second.name = "James, Duke of Ash"
+  tab = open_book(book)
+  paste(tab, ["Title|Appears", "Ball|Ann, James, Duke of Ash"])
+  expect rows_of(tab, "changes") == [
+    "1. Ball|Appears|Ann, James, Duke of Ash|Ann, James, Duke of Ash (James, Duke of Ash is absent)",
+  ]
+
+  expect lines_of(tab, "remarks") == [
+    "“James” isn’t a lead, so under Appears that’s someone else.",
+    "“Duke of Ash” isn’t a lead, so under Appears that’s someone else.",
+  ]
+
+  expect obstacle(tab) == "none"
+}
+
+test "the preview says that leads who have no names yet will be absent" {
+  tab = open_book(Book.blank())
+  paste(tab, ["Title|Appears", "Ball|Ann, Bo", "Kiss|Ann, Bo"])
+  expect tab.texts(css(".new-scenes td:nth-child(5) .text"))
+    == ["Ann, Bo (Lead A and Lead B are absent)", "Ann, Bo (Lead A and Lead B are absent)"]
+  expect lines_of(tab, "remarks") == [
+    "“Ann” isn’t a lead, so under Appears that’s someone else.",
+    "“Bo” isn’t a lead, so under Appears that’s someone else.",
+  ]
+
+  expect obstacle(tab) == "none"
 }
 
 const afresh = "The book has changed, so this preview is a fresh one."
