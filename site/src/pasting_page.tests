@@ -1,10 +1,13 @@
 // "Paste a scene list", from the box to the board.
 import json
+import random
 import test_tabs { BrowserTab, css, open_tab, role, wait }
+import ./model { drawn_book, has_ann, has_bo }
 import ./page_helpers {
   book_with_gale, card, open_book, open_scene, paste, plain_book, saved, small_book, tabbed, titles,
 }
 import ./rules/book { Book }
+import ./rules/scene { Scene }
 
 with test_tabs
 
@@ -271,6 +274,69 @@ test "the preview says that leads who have no names yet will be absent" {
   ]
 
   expect obstacle(tab) == "none"
+}
+
+// Each lead's name as it's saved, and as it's shown.
+const couples = [
+  [("Ann", "Ann"), ("Bo", "Bo")],
+  [("Ann", "Ann"), ("James, Duke of Ash", "James, Duke of Ash")],
+  [("", "Lead A"), ("", "Lead B")],
+  [("Ann, Bo", "Ann, Bo"), ("Bo", "Bo")],
+]
+
+const casts: List<Text> = ["", "Ann", "ann, Bo", "James, Duke of Ash", "Lead B, Bo", "Guest 1, ANN"]
+
+// What a cell under Appears says in brackets, and what it should say of this scene.
+fn aside_in(cell: Str) -> Text { (cell.cut('(').1 else "").replace(")", "") }
+
+fn absence_from(scene: Scene?, leads: [Text]) -> Text {
+  found = scene else panic("the preview shows a scene that isn't in the book")
+  match (has_ann(found), has_bo(found)) {
+    (true, true) => ""
+    (false, true) => "{leads[0]} is absent"
+    (true, false) => "{leads[1]} is absent"
+    (false, false) => "{leads[0]} and {leads[1]} are absent"
+  }
+}
+
+test "whatever the leads are called, the preview says who is absent, and who isn't a lead" {
+  set_time_limit(3m)
+  seed = each(0..16)
+  couple = couples[seed % couples.size]
+  leads: List<Text> = couple.map(names => copy names.1)
+  var dice = random.new(u64(seed)), book = drawn_book(seed)
+  (book.first.name, book.second.name) = (couple[0].0, couple[1].0)
+  var lines: List<Text> = ["Title|Viewpoint|Appears"], strangers = List<Text>()
+  for title in ["S1", "S2", "S3", "S4", "S5", "New1", "New2"] {
+    cast = casts[dice.below(casts.size)]
+    lines.push("{title}|{["", "Mags", leads[1]][dice.below(3)]}|{cast}")
+    for name in cast.split(',').list().map(it => it.trim()) {
+      if name != "" and not (leads + strangers).any(it => it.equals_no_case_ascii(name)) {
+        strangers.push(name)
+      }
+    }
+  }
+
+  tab = open_book(book)
+  paste(tab, lines.map(line => line[..]))
+  (changes, added) = (rows_of(tab, "changes"), rows_of(tab, "new-scenes"))
+  expect lines_of(tab, "remarks").filter(line => line.contains("Appears"))
+    == strangers.map(name => "“{name}” isn’t a lead, so under Appears that’s someone else.")
+  tab.click("Apply")
+
+  before = Map.of(book.board.all_scenes(), it => (it.title, it))
+  after = Map.of(saved(tab)?.board.all_scenes() else [], it => (it.title, it))
+  expect added.size == 2 and changes.any(row => row.contains("|Appears|"))
+  for row in changes + added {
+    cells = row.split('|').list()
+    title = cells[0].words().list().first_where(word => after.has(word)) else ""
+    if not before.has(title) {
+      expect aside_in(cells[4]) == absence_from(after.get(title), leads)
+    } else if cells[1] == "Appears" {
+      expect aside_in(cells[2]) == absence_from(before.get(title), leads)
+      expect aside_in(cells[3]) == absence_from(after.get(title), leads)
+    }
+  }
 }
 
 const afresh = "The book has changed, so this preview is a fresh one."
