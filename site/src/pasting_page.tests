@@ -128,7 +128,7 @@ test "a list fills a new book, and one Undo empties it" {
     == "Scene|Where it goes|Words|Viewpoint|Appears|Ann trust|Bo trust|Pays off|Notes"
   expect rows_of(tab, "new-scenes") == [
     "1. Ball|Meeting, at the top|1,000|Ann|Ann, Bo|+2|−1|—|—",
-    "2. Letter|Meeting, after “Ball”|2,000|Ann|Ann, Mags|0|0|—|—",
+    "2. Letter|Meeting, after “Ball”|2,000|Ann|Ann, Mags (Bo is absent)|0|0|—|—",
     "3. Kiss|Courtship, at the top|1,500|Someone else|Ann, Bo|+3|+4|Letter; Vows|—",
     "4. Vows|Reunion, at the top|2,500|Bo|Ann, Bo|−1|+2|—|—",
     "Dream (set aside)|Set aside, at the top|9,000|Someone else|Ann, Bo|0|0|—|—",
@@ -138,6 +138,7 @@ test "a list fills a new book, and one Undo empties it" {
   expect lines_of(tab, "remarks") == [
     "The heading “Status” is ignored.",
     "“Mags” isn’t a lead, so that viewpoint is someone else’s.",
+    "“Mags” isn’t a lead, so under Appears that’s someone else.",
   ]
 
   expect lines_of(tab, "new-flags") == ["“Kiss” will come before its setup, “Vows”."]
@@ -240,7 +241,7 @@ test "the viewpoint, who appears and each lead's trust are shown old and new" {
   paste(tab, ["Title|Viewpoint|Appears|Ann trust|Bo trust", "Kiss|Bo|Vi|0|-5"])
   expect rows_of(tab, "changes") == [
     "4. Kiss|Viewpoint|Someone else|Bo",
-    "4. Kiss|Appears|Ann, Bo|Bo, Vi",
+    "4. Kiss|Appears|Ann, Bo|Bo, Vi (Ann is absent)",
     "4. Kiss|Ann trust|+3|0",
     "4. Kiss|Bo trust|+4|−5",
   ]
@@ -274,6 +275,13 @@ test "the preview says that leads who have no names yet will be absent" {
   ]
 
   expect obstacle(tab) == "none"
+}
+
+test "a scene that has nobody in it says so" {
+  tab = open_book()
+  paste(tab, ["Title|Viewpoint|Appears", "Letter|Mags|,"])
+  expect rows_of(tab, "changes")[1]
+    == "2. Letter|Appears|Ann (Bo is absent)|Nobody (Ann and Bo are absent)"
 }
 
 // Each lead's name as it's saved, and as it's shown.

@@ -12,6 +12,7 @@ pub data SceneList {
   rows: List<Listed>,
   ignored_headings: List<Text>,
   other_viewpoints: List<Text>,  // The names that aren't a lead's.
+  other_people: List<Text>,      // The same for Appears.
 }
 
 pub data Mistake { row: Int, reason: Text }
@@ -26,6 +27,7 @@ type Reader {
   first_rows: Map<Text, Int> = Map(),
   spellings: Map<Text, Text> = Map(),
   other_viewpoints: Map<Text, Text> = Map(),
+  other_people: Map<Text, Text> = Map(),
   row: Int,  // The one that's being read.
   mistakes: List<Mistake> = [],
 }
@@ -46,6 +48,7 @@ pub fn SceneList.read(text: Str, book: Book) -> SceneList {
     rows: listed,
     ignored_headings: Set.of(reader.headings.ignored).keys(),
     other_viewpoints: reader.other_viewpoints.values(),
+    other_people: reader.other_people.values(),
   }
 }
 
@@ -186,6 +189,7 @@ fn Reader.cast(edit self, cell: Str, take own: List<Text>) -> Cast {
     if @lead_named(name, :appears) is some(lead) {
       leads.push(lead)
     } else {
+      _ = @other_people.get_or_insert(key, name)
       others.push(own.first_where(it => key_of(it) == key) else @spellings.get_or_insert(key, name))
     }
   }

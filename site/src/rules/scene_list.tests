@@ -37,6 +37,7 @@ test "a row is matched to its scene, and its cells are read" {
   ]
 
   expect list.ignored_headings == ["Status"] and list.other_viewpoints == ["Mags"]
+  expect list.other_people == ["Mags"]
 }
 
 test "a new scene doesn't get an id that a scene has, or still links to" {

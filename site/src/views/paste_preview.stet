@@ -103,6 +103,9 @@ fn remarks(preview: Preview) -> List<Text> {
     + preview.list.other_viewpoints.map(
       name => "“{name}” isn’t a lead, so that viewpoint is someone else’s."
     )
+    + preview.list.other_people.map(
+      name => "“{name}” isn’t a lead, so under Appears that’s someone else."
+    )
 }
 
 fn stage_line(book: Book, at: Size) -> Text {
@@ -134,10 +137,7 @@ fn field_text(book: Book, scene: Scene, heading: Heading) -> Text {
     :stage => whereabouts(book, scene)
     :words => scene.words.with_commas()
     :viewpoint => if scene.viewpoint is some(lead) { book.name_of(lead) } else { "Someone else" }
-    :appears => {
-      leads = Lead.all.filter(lead => scene.has(lead)).map(lead => book.name_of(lead))
-      (leads + scene.others).join(", ")
-    }
+    :appears => cast_text(book, scene)
     :first_trust => signed(scene.first.shift)
     :second_trust => signed(scene.second.shift)
     :pays_off => scene.setups.filter_map(id => book.board.scene(id)?.name()).join("; ")
@@ -145,6 +145,15 @@ fn field_text(book: Book, scene: Scene, heading: Heading) -> Text {
   }
 
   if text.is_blank() { "—" } else { text }
+}
+
+// Other people's names can read just like a lead's, so an absence is said outright.
+fn cast_text(book: Book, scene: Scene) -> Text {
+  present = Lead.all.filter(lead => scene.has(lead)).map(lead => book.name_of(lead)) + scene.others
+  absent = Lead.all.filter(lead => not scene.has(lead)).map(lead => book.name_of(lead))
+  names = if present.is_empty() { "Nobody" } else { present.join(", ") }
+  if absent.is_empty() { return names }
+  "{names} ({absent.join(" and ")} {if absent.size == 1 { "is" } else { "are" }} absent)"
 }
 
 fn name_of(book: Book, id: SceneId) -> Text {
