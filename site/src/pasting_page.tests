@@ -347,6 +347,36 @@ test "whatever the leads are called, the preview says who is absent, and who isn
   }
 }
 
+const straight_list = ["Title|Words|Pays off", "Ann's ball|1200", "Vows||ann's ball"]
+
+fn with_curly_ball() -> Book {
+  var book = plain_book()
+  book.board.change_scene(1, ball => ball.title = "Ann’s ball")
+  book
+}
+
+test "a straight apostrophe matches a curly one, and the board keeps its own" {
+  tab = open_book(with_curly_ball())
+  paste(tab, straight_list)
+  tab.click("Apply")
+  expect tab.texts(css(".summary")) == ["Ann and Bo · 5 scenes · 10,200 words"]
+  expect titles(tab, "Meeting") == ["Ann’s ball", "Letter"]
+  expect tab.name_of(css("[data-scene='5'] .mark")) == "Pays off “Kiss”, “Ann’s ball”"
+  paste(tab, straight_list)
+  expect obstacle(tab) == "Nothing would change."
+}
+
+test "a title that two scenes have, but for their apostrophes, is a mistake" {
+  var book = with_curly_ball()
+  book.board.change_scene(3, voyage => voyage.title = "Ann's ball")
+  tab = open_book(book)
+  paste(tab, straight_list)
+  expect lines_of(tab, "mistakes") == [
+    "Row 2: The title “Ann's ball” matches 2 scenes.",
+    "Row 3: The setup “ann's ball” matches 2 scenes.",
+  ]
+}
+
 const afresh = "The book has changed, so this preview is a fresh one."
 
 fn with_ball_as_dance() -> Book {
