@@ -250,3 +250,46 @@ test "whatever is pasted is refused, or changes nothing the second time" (
 
   expect preview_of(text, Preview.of(list, book).after).changes_nothing()
 }
+
+const apostrophes: List<Text> = ["'", "‘", "’"]
+const double_quotes: List<Text> = ["\"", "“", "”"]
+
+// A drawn book with this mark in a title, a stage, a lead's name and a guest's.
+fn marked_book(seed: Int, mark: Str) -> Book {
+  var book = drawn_book(seed)
+  book.first.name = "D{mark}Arcy"
+  book.board.rename_stage(0, "Act {mark}one{mark}")
+  book.board.change_scene(1, scene => {
+    scene.title = "The {mark}ball{mark}"
+    scene.others = ["O{mark}Neil"]
+  })
+
+  book
+}
+
+// A list that names each of those, in every place that it can.
+fn marked_list(mark: Str) -> Text {
+  rows = [
+    "Title|Stage|Words|Viewpoint|Appears|Pays off|D*Arcy trust",
+    "The *ball*||1200|D*Arcy|||3",
+    "Storm|Act *one*|||D*Arcy, O*Neil|The *ball*|-2",
+  ]
+
+  rows.join("\n").replace("|", "\t").replace("*", mark)
+}
+
+test "a list does what it would with the board's own quotes, just when theirs are of one kind" {
+  marks = apostrophes + double_quotes
+  (own, listed, seed) = (each(marks), each(marks), each(0..3))
+  book = marked_book(seed, own)
+  expected = preview_of(marked_list(own), book).after
+  expect expected.board.all_scenes().size == book.board.all_scenes().size + 1
+  found = preview_of(marked_list(listed), book)
+  if apostrophes.has(own) == apostrophes.has(listed) {
+    expect found.after == expected and found.list.ignored_headings.is_empty()
+    expect found.list.other_viewpoints.is_empty() and found.list.other_people.size == 1
+  } else {
+    expect found.new_scenes().size == 2 and found.new_stages().size == 1
+    expect found.list.ignored_headings.size == 1 and found.list.other_people.size == 2
+  }
+}
