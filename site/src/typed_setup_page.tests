@@ -93,9 +93,12 @@ test "taking off another setup doesn't lose what was typed" {
   expect saved(tab) == with_setups_of_ball(plain_book(), [4])
 }
 
-test "the list offers a scene whose title would be linked" {
-  tab = type_for_ball(with_vows_as("The vows"), "the  vows ")
-  expect tab.texts(css("[role=option]")) == ["5. The vows"]
+test "a title matches as in a pasted list, and the field's own list offers it" {
+  book = with_vows_as("Bo’s “vows”")
+  tab = type_for_ball(book, `bo's  "vows" `)
+  expect tab.texts(css("[role=option]")) == ["5. Bo’s “vows”"]
+  tab.click("Done")
+  expect saved(tab) == with_setups_of_ball(book, [5])
 }
 
 test "a scene that's deleted and taken back has the setup that was typed" {

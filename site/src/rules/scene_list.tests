@@ -110,3 +110,15 @@ test "a title or a name that matches several is a mistake, but only where it's n
     "4: The stage “Set aside” matches 2 columns.",
   ]
 }
+
+test "a title that's repeated with other quotes is a mistake" {
+  expect mistakes(["Title", "Bo’s storm", "Bo's storm"])
+    == ["3: The title “Bo's storm” is in row 2 too."]
+}
+
+test "a cell that's wholly in straight double quotes loses them, unless they're doubled inside" {
+  var book = small_book()
+  book.board.change_scene(5, vows => vows.title = "“I do”")
+  expect read(["Title", `"I do"`, `"""I do"""`], book).rows.map(row => (row.id, row.title))
+    == [(7, "I do"), (5, `"I do"`)]
+}
