@@ -295,7 +295,7 @@ const couples = [
 const casts: List<Text> = ["", "Ann", "ann, Bo", "James, Duke of Ash", "Lead B, Bo", "Guest 1, ANN"]
 
 // What a cell under Appears says in brackets, and what it should say of this scene.
-fn aside_in(cell: Str) -> Text { (cell.cut('(').1 else "").replace(")", "") }
+fn in_brackets(cell: Str) -> Text { (cell.cut('(').1 else "").replace(")", "") }
 
 fn absence_from(scene: Scene?, leads: [Text]) -> Text {
   found = scene else panic("the preview shows a scene that isn't in the book")
@@ -339,10 +339,10 @@ test "whatever the leads are called, the preview says who is absent, and who isn
     cells = row.split('|').list()
     title = cells[0].words().list().first_where(word => after.has(word)) else ""
     if not before.has(title) {
-      expect aside_in(cells[4]) == absence_from(after.get(title), leads)
+      expect in_brackets(cells[4]) == absence_from(after.get(title), leads)
     } else if cells[1] == "Appears" {
-      expect aside_in(cells[2]) == absence_from(before.get(title), leads)
-      expect aside_in(cells[3]) == absence_from(after.get(title), leads)
+      expect in_brackets(cells[2]) == absence_from(before.get(title), leads)
+      expect in_brackets(cells[3]) == absence_from(after.get(title), leads)
     }
   }
 }
