@@ -1,5 +1,5 @@
 import test_tabs { css, open_tab, role }
-import ./page_helpers { carry, move, open_book, titles }
+import ./tests/page_helpers { carry, move, open_book, titles }
 
 with test_tabs
 

@@ -1,4 +1,4 @@
-import ../page_helpers { small_book, tabbed, tangled_book }
+import ../tests/page_helpers { small_book, tabbed, tangled_book }
 
 fn preview_of(lines: [Str], book: Book = small_book()) -> Preview {
   Preview.of(SceneList.read(tabbed(lines), book), book)

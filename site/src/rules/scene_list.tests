@@ -1,4 +1,4 @@
-import ../page_helpers { small_book, tabbed }
+import ../tests/page_helpers { small_book, tabbed }
 
 fn read(lines: [Str], book: Book = small_book()) -> SceneList {
   SceneList.read(tabbed(lines), book)

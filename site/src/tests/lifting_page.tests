@@ -1,6 +1,6 @@
 import test_tabs { BrowserTab, css }
 import ./page_helpers { carry, move, open_book, places, small_book, tangled_book, titles }
-import ./rules/board { Place }
+import ../rules/board { Place }
 
 with test_tabs
 

@@ -2,9 +2,9 @@
 import json
 import random
 import test_tabs { BrowserTab, css, role }
-import ./model { drawn_book }
+import ./models/model { drawn_book }
 import ./page_helpers { open_book, open_on_phone, open_scene, plain_book, saved }
-import ./rules/book { Book }
+import ../rules/book { Book }
 
 with test_tabs
 

@@ -1,6 +1,6 @@
 import test_tabs { css }
 import ./page_helpers { move, open_book, places, small_book }
-import ./rules/book { Book }
+import ../rules/book { Book }
 
 with test_tabs
 

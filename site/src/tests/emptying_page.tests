@@ -1,13 +1,13 @@
 // "Empty Set aside", from its menu to Undo.
 import json
 import test_tabs { BrowserTab, css, open_blank_tab, open_tab, wait }
-import ./model
+import ./models/model
 import ./page_helpers {
   book_with_gale, carry, open_book, open_scene, paste, question, saved, tangled_book, titles,
 }
-import ./rules/board { Place }
-import ./rules/book { Book }
-import ./rules/scene { Scene }
+import ../rules/board { Place }
+import ../rules/book { Book }
+import ../rules/scene { Scene }
 
 with test_tabs
 

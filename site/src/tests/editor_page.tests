@@ -1,7 +1,7 @@
 import json
 import test_tabs { css, open_tab, role }
 import ./page_helpers { card, move, open_book, open_scene, small_book, titles }
-import ./rules/scene { Scene }
+import ../rules/scene { Scene }
 
 with test_tabs
 

@@ -1,10 +1,10 @@
 // Pasting, compared with a slow model that's written from README.md, on lists that nobody chose.
 import random
 import ./model { drawn_book, has_ann, has_bo }
-import ./rules/book { Book }
-import ./rules/preview { Preview }
-import ./rules/scene { Scene }
-import ./rules/scene_list { SceneList }
+import ../../rules/book { Book }
+import ../../rules/preview { Preview }
+import ../../rules/scene { Scene }
+import ../../rules/scene_list { SceneList }
 
 // A scene as the author sees it. A lead's name is among `cast` if they're present.
 data Card {

@@ -1,10 +1,10 @@
 // What the page tests share. Their figures are worked out by hand from `small_book`.
 import json
 import test_tabs { BrowserTab, css, open_blank_tab, open_tab }
-import ./rules/board { Board }
-import ./rules/book { Book, Person }
-import ./rules/scene { Lead, Part, Scene }
-import ./rules/stage { Stage }
+import ../rules/board { Board }
+import ../rules/book { Book, Person }
+import ../rules/scene { Lead, Part, Scene }
+import ../rules/stage { Stage }
 
 // Ten thousand words, so that each hundred is one percent.
 //

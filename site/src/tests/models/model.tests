@@ -1,10 +1,10 @@
 // What the page should say about any book, worked out slowly from SPEC.md and README.md. It takes
 // only the types from rules/, so that a slip there isn't repeated here.
 import random
-import ./rules/board { Board }
-import ./rules/book { Book, Person }
-import ./rules/scene { Lead, Part, Scene, Shift, Words }
-import ./rules/stage { Stage }
+import ../../rules/board { Board }
+import ../../rules/book { Book, Person }
+import ../../rules/scene { Lead, Part, Scene, Shift, Words }
+import ../../rules/stage { Stage }
 
 const lengths: List<Words> = [0, 500, 1500, 3000, 6000, 9500]
 const long_stretches: List<Words> = [500, 3000, 6000, 7500, 12_000]

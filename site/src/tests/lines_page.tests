@@ -2,9 +2,9 @@
 // element is there.
 import random
 import test_tabs { BoundingBox, BrowserTab, css, open_tab, wait }
-import ./model { drawn_book }
+import ./models/model { drawn_book }
 import ./page_helpers { open_book, open_on_phone, plain_book, saved, titles }
-import ./rules/book { Book }
+import ../rules/book { Book }
 
 with test_tabs
 

@@ -1,6 +1,6 @@
 // What a mouse can do or find out, the keyboard can too.
 import test_tabs { css, role, wait }
-import ./model { drawn_book }
+import ./models/model { drawn_book }
 import ./page_helpers { open_book, tangled_book }
 
 with test_tabs

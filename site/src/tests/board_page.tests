@@ -1,7 +1,7 @@
 import json
 import test_tabs { css, open_tab }
 import ./page_helpers { card, carry, move, open_book, small_book, titles }
-import ./rules/book { Book }
+import ../rules/book { Book }
 
 with test_tabs
 

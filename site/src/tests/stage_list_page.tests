@@ -2,11 +2,11 @@
 import json
 import random
 import test_tabs { BrowserTab, css, open_tab }
-import ./model { drawn_book }
+import ./models/model { drawn_book }
 import ./page_helpers { book_with_gale, open_book, open_scene, saved, titles }
-import ./rules/board { Place }
-import ./rules/book { Book }
-import ./rules/scene { Scene }
+import ../rules/board { Place }
+import ../rules/book { Book }
+import ../rules/scene { Scene }
 
 with test_tabs
 

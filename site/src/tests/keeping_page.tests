@@ -2,8 +2,8 @@
 import json
 import test_tabs { css }
 import ./page_helpers { move, open_book, open_scene, saved, small_book }
-import ./rules/book { Book }
-import ./rules/scene { Part, Scene }
+import ../rules/book { Book }
+import ../rules/scene { Part, Scene }
 
 with test_tabs
 

@@ -1,8 +1,8 @@
 // The leads' names are shown whole, and clear of the other labels. These are measured in Chromium.
 import test_tabs { BoundingBox, BrowserTab, css }
-import ./model { drawn_book }
+import ./models/model { drawn_book }
 import ./page_helpers { open_book, small_book }
-import ./rules/book { Book }
+import ../rules/book { Book }
 
 with test_tabs
 

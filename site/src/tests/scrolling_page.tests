@@ -1,7 +1,7 @@
 // Scrolling never changes the book, and a finger can still work a slider.
 import random
 import test_tabs { BrowserTab, css }
-import ./model
+import ./models/model
 import ./page_helpers { open_on_phone, plain_book, saved }
 
 with test_tabs
