@@ -1,4 +1,5 @@
-import ../tests/page_helpers { small_book, tabbed }
+import ./example_books { small_book }
+import ./helpers { tabbed }
 
 fn read(lines: [Str], book: Book = small_book()) -> SceneList {
   SceneList.read(tabbed(lines), book)

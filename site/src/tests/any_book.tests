@@ -1,12 +1,12 @@
 // The page is read back against model.tests, on books that nobody chose.
 import json
 import test_tabs { BrowserTab, css, wait }
-import ./models/model { drawn_book, has_ann, has_bo, share }
-import ./page_helpers { card, carry, open_book, places, question, saved }
 import ../rules/board { Board }
 import ../rules/book { Book }
 import ../rules/scene { Lead }
 import ../rules/stage { Stage }
+import ./models/model { drawn_book, has_ann, has_bo, share }
+import ./page_helpers { card, carry, open_book, places, question, saved }
 
 with test_tabs
 

@@ -1,7 +1,8 @@
 import json
 import test_tabs { css, open_tab }
-import ./page_helpers { card, carry, move, open_book, small_book, titles }
 import ../rules/book { Book }
+import ../rules/example_books { small_book }
+import ./page_helpers { card, carry, move, open_book, titles }
 
 with test_tabs
 

@@ -1,6 +1,7 @@
 import json
 import test_tabs { css, open_tab, role }
-import ./page_helpers { card, move, open_book, small_book, titles }
+import ../rules/example_books { small_book }
+import ./page_helpers { card, move, open_book, titles }
 
 with test_tabs
 

@@ -1,6 +1,6 @@
 import test_tabs { css }
-import ./page_helpers { carry, move, open_book, places }
 import ../rules/book { Book }
+import ./page_helpers { carry, move, open_book, places }
 
 with test_tabs
 

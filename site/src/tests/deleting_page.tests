@@ -1,10 +1,11 @@
 // Deleting a scene never takes a setup from a payoff that the author wasn't asked about.
 import json
 import test_tabs { BrowserTab, css, open_tab, wait }
-import ./models/model { drawn_book }
-import ./page_helpers { book_with_gale, move, open_book, open_scene, question, saved, titles }
 import ../rules/book { Book }
+import ../rules/example_books { book_with_gale }
 import ../rules/scene { Scene }
+import ./models/model { drawn_book }
+import ./page_helpers { move, open_book, open_scene, question, saved, titles }
 
 with test_tabs
 

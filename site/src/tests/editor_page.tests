@@ -1,7 +1,8 @@
 import json
 import test_tabs { css, open_tab, role }
-import ./page_helpers { card, move, open_book, open_scene, small_book, titles }
+import ../rules/example_books { small_book }
 import ../rules/scene { Scene }
+import ./page_helpers { card, move, open_book, open_scene, titles }
 
 with test_tabs
 

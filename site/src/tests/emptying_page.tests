@@ -1,13 +1,12 @@
 // "Empty Set aside", from its menu to Undo.
 import json
 import test_tabs { BrowserTab, css, open_blank_tab, open_tab, wait }
-import ./models/model
-import ./page_helpers {
-  book_with_gale, carry, open_book, open_scene, paste, question, saved, tangled_book, titles,
-}
 import ../rules/board { Place }
 import ../rules/book { Book }
+import ../rules/example_books { book_with_gale, tangled_book }
 import ../rules/scene { Scene }
+import ./models/model
+import ./page_helpers { carry, open_book, open_scene, paste, question, saved, titles }
 
 with test_tabs
 

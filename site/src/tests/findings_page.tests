@@ -1,6 +1,7 @@
 import test_tabs { css }
-import ./page_helpers { move, open_book, places, small_book }
 import ../rules/book { Book }
+import ../rules/example_books { small_book }
+import ./page_helpers { move, open_book, places }
 
 with test_tabs
 

@@ -1,6 +1,7 @@
 // A flag has to reach the author wherever she looks, however many others there are.
 import test_tabs { css }
-import ./page_helpers { open_book, open_scene, tangled_book }
+import ../rules/example_books { tangled_book }
+import ./page_helpers { open_book, open_scene }
 
 with test_tabs
 

@@ -1,9 +1,10 @@
 // Nothing that the author has written is lost along the way. These compare all that's saved.
 import json
 import test_tabs { css }
-import ./page_helpers { move, open_book, open_scene, saved, small_book }
 import ../rules/book { Book }
+import ../rules/example_books { small_book }
 import ../rules/scene { Part, Scene }
+import ./page_helpers { move, open_book, open_scene, saved }
 
 with test_tabs
 

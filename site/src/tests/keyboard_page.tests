@@ -1,7 +1,8 @@
 // What a mouse can do or find out, the keyboard can too.
 import test_tabs { css, role, wait }
+import ../rules/example_books { tangled_book }
 import ./models/model { drawn_book }
-import ./page_helpers { open_book, tangled_book }
+import ./page_helpers { open_book }
 
 with test_tabs
 

@@ -1,6 +1,7 @@
 import test_tabs { BrowserTab, css }
-import ./page_helpers { carry, move, open_book, places, small_book, tangled_book, titles }
 import ../rules/board { Place }
+import ../rules/example_books { small_book, tangled_book }
+import ./page_helpers { carry, move, open_book, places, titles }
 
 with test_tabs
 

@@ -2,9 +2,10 @@
 // element is there.
 import random
 import test_tabs { BoundingBox, BrowserTab, css, open_tab, wait }
-import ./models/model { drawn_book }
-import ./page_helpers { open_book, open_on_phone, plain_book, saved, titles }
 import ../rules/book { Book }
+import ../rules/example_books { plain_book }
+import ./models/model { drawn_book }
+import ./page_helpers { open_book, open_on_phone, saved, titles }
 
 with test_tabs
 

@@ -1,5 +1,6 @@
 import test_tabs { css, role }
-import ./page_helpers { open_book, open_scene, small_book, tangled_book }
+import ../rules/example_books { small_book, tangled_book }
+import ./page_helpers { open_book, open_scene }
 
 with test_tabs
 

@@ -1,8 +1,8 @@
 import test_tabs { css }
-import ./page_helpers { move, open_book, open_scene, question }
 import ../rules/board { Place }
 import ../rules/book { Book }
 import ../rules/scene { Lead, Part, Scene }
+import ./page_helpers { move, open_book, open_scene, question }
 
 with test_tabs
 

@@ -1,8 +1,9 @@
 // The leads' names are shown whole, and clear of the other labels. These are measured in Chromium.
 import test_tabs { BoundingBox, BrowserTab, css }
-import ./models/model { drawn_book }
-import ./page_helpers { open_book, small_book }
 import ../rules/book { Book }
+import ../rules/example_books { small_book }
+import ./models/model { drawn_book }
+import ./page_helpers { open_book }
 
 with test_tabs
 

@@ -1,5 +1,6 @@
 import test_tabs { css }
-import ./page_helpers { move, open_book, small_book, tangled_book }
+import ../rules/example_books { small_book, tangled_book }
+import ./page_helpers { move, open_book }
 
 with test_tabs
 

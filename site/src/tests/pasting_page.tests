@@ -2,12 +2,12 @@
 import json
 import random
 import test_tabs { BrowserTab, css, open_tab, role, wait }
-import ./models/model { drawn_book, has_ann, has_bo }
-import ./page_helpers {
-  book_with_gale, card, open_book, open_scene, paste, plain_book, saved, small_book, tabbed, titles,
-}
 import ../rules/book { Book }
+import ../rules/example_books { book_with_gale, plain_book, small_book }
+import ../rules/helpers { tabbed }
 import ../rules/scene { Scene }
+import ./models/model { drawn_book, has_ann, has_bo }
+import ./page_helpers { card, open_book, open_scene, paste, saved, titles }
 
 with test_tabs
 

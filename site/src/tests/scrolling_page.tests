@@ -1,8 +1,9 @@
 // Scrolling never changes the book, and a finger can still work a slider.
 import random
 import test_tabs { BrowserTab, css }
+import ../rules/example_books { plain_book }
 import ./models/model
-import ./page_helpers { open_on_phone, plain_book, saved }
+import ./page_helpers { open_on_phone, saved }
 
 with test_tabs
 

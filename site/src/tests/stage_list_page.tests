@@ -2,11 +2,12 @@
 import json
 import random
 import test_tabs { BrowserTab, css, open_tab }
-import ./models/model { drawn_book }
-import ./page_helpers { book_with_gale, open_book, open_scene, saved, titles }
 import ../rules/board { Place }
 import ../rules/book { Book }
+import ../rules/example_books { book_with_gale }
 import ../rules/scene { Scene }
+import ./models/model { drawn_book }
+import ./page_helpers { open_book, open_scene, saved, titles }
 
 with test_tabs
 

@@ -1,6 +1,6 @@
 import test_tabs { css, role }
-import ./page_helpers { open_book, titles }
 import ../rules/book { Book }
+import ./page_helpers { open_book, titles }
 
 with test_tabs
 

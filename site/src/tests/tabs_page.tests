@@ -1,9 +1,10 @@
 // One book in two tabs. A tab that's frozen, or kept for the Back button, doesn't hear the other.
 import json
 import test_tabs { BrowserTab, css, open_tab, wait }
-import ./models/model { drawn_book }
-import ./page_helpers { move, open_book, open_scene, saved, small_book }
 import ../rules/book { Book }
+import ../rules/example_books { small_book }
+import ./models/model { drawn_book }
+import ./page_helpers { move, open_book, open_scene, saved }
 
 with test_tabs
 

@@ -2,9 +2,10 @@
 import json
 import random
 import test_tabs { BrowserTab, css, role }
-import ./models/model { drawn_book }
-import ./page_helpers { open_book, open_on_phone, open_scene, plain_book, saved }
 import ../rules/book { Book }
+import ../rules/example_books { plain_book }
+import ./models/model { drawn_book }
+import ./page_helpers { open_book, open_on_phone, open_scene, saved }
 
 with test_tabs
 

@@ -1,10 +1,11 @@
 // Pasting, compared with a slow model that's written from README.md, on lists that nobody chose.
 import random
-import ./model { drawn_book, has_ann, has_bo }
 import ../../rules/book { Book }
+import ../../rules/helpers { preview_of }
 import ../../rules/preview { Preview }
 import ../../rules/scene { Scene }
 import ../../rules/scene_list { SceneList }
+import ./model { drawn_book, has_ann, has_bo }
 
 // A scene as the author sees it. A lead's name is among `cast` if they're present.
 data Card {
@@ -179,8 +180,6 @@ fn text_of(lines: [Line], seed: Int) -> Text {
 
   rows.map(cells => columns.map(at => cells[at]).join("\t")).join(["\n", "\r\n\t\r\n"][seed % 2])
 }
-
-fn preview_of(text: Str, book: Book) -> Preview { Preview.of(SceneList.read(text, book), book) }
 
 test "a paste gives the model's book, and a second one changes nothing" {
   seed = each(0..500)
