@@ -6,7 +6,7 @@ import ../rules/book { Book }
 import ../rules/scene { Lead }
 import ../rules/stage { Stage }
 import ./models/model { drawn_book, has_ann, has_bo, share }
-import ./page_helpers { card, carry, open_book, places, question, saved }
+import ./page_helpers { card, carry, open_book, places, question, saved, saved_text, shown_cards }
 
 with test_tabs
 
@@ -99,10 +99,10 @@ test "a carried scene is judged and counted where it's shown, and is saved just 
   expect tab.texts(css(".verdict")) == [verdict]
   expect_findings(tab, shown)
   expect_figures(tab, shown)
-  expect tab.stored(:unsent, "book") == json.encode(book)
+  expect saved_text(tab) == json.encode(book)
   tab.press("enter")
   expect_cards(tab, shown)
-  expect tab.stored(:unsent, "book") == json.encode(shown)
+  expect saved_text(tab) == json.encode(shown)
 }
 
 test "emptying Set aside names each setup that's lost, changes no figure and is one Undo" {
@@ -140,23 +140,12 @@ fn as_shown(tab: BrowserTab, book: Book) -> Book {
   scenes = Map.of(model.order(book) + book.board.aside, it => (it.title, it))
   stages = book.board.stages.map(stage => Stage {
     ..stage,
-    scenes: from_the_top(tab, stage.name).map(it => scenes[it]),
+    scenes: shown_cards(tab, stage.name).map(it => scenes[it.title]),
   })
 
-  aside = from_the_top(tab, "Set aside").map(it => scenes[it])
+  aside = shown_cards(tab, "Set aside").map(it => scenes[it.title])
   expect stages.sum(it => it.scenes.size) + aside.size == scenes.size
   Book { ..book, board: Board.of(stages, aside) else panic("a card is shown twice") }
-}
-
-// A carried card stays where it was in the document, so its place has to be read from the screen.
-fn from_the_top(tab: BrowserTab, column: Str) -> List<Text> {
-  names = tab.texts(css(".scene .title"))
-  boxes = tab.bounding_boxes(css(".scene .title"))
-  stage = tab.bounding_box(css(".stage[aria-label='{column}']"))
-  var rows = List.filled_by(names.size, at => at)
-  rows.retain(row => stage.x <= boxes[row].x < stage.x + stage.width)
-  rows.sort_with((a, b) => boxes[a].y < boxes[b].y)
-  rows.map(row => names[row])
 }
 
 fn expect_cards(tab: BrowserTab, book: Book) {

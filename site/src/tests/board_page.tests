@@ -1,8 +1,7 @@
-import json
 import test_tabs { css, open_tab }
 import ../rules/book { Book }
 import ../rules/example_books { small_book }
-import ./page_helpers { card, carry, move, open_book, titles }
+import ./page_helpers { card, carry, move, open_book, store_book, titles }
 
 with test_tabs
 
@@ -77,12 +76,7 @@ test "two tabs keep each other's moves, and neither can undo the other's" {
 test "Undo doesn't erase work from a tab that this one hasn't heard from" {
   tab = open_book()
   move(tab, "Ball", ["down"])
-  tab.store(
-    :unsent,
-    "book",
-    json.encode(Book { ..small_book(), title: "Renamed" }),
-    is_heard: false,
-  )
+  store_book(tab, Book { ..small_book(), title: "Renamed" }, is_heard: false)
   tab.click("Undo")
   expect tab.texts(css("h1")) == ["Renamed"] and tab.is_disabled("Undo")
 }

@@ -1,7 +1,7 @@
 import json
 import test_tabs { css, open_tab, role }
 import ../rules/example_books { small_book }
-import ./page_helpers { card, move, open_book, titles }
+import ./page_helpers { card, move, open_book, saved_text, store_book, store_text, titles }
 
 with test_tabs
 
@@ -45,7 +45,7 @@ test "a backup brings the whole book to another browser" {
   other.click("Your book")
   other.type(css("input[type=file]"), "Small.json")
   expect other.is_visible("Opened “Small”.") and titles(other, "Set aside") == ["Dream"]
-  expect other.stored(:unsent, "book") == tab.stored(:unsent, "book")
+  expect saved_text(other) == saved_text(tab)
 }
 
 test "a file that isn't a backup changes nothing" {
@@ -72,16 +72,16 @@ test "a book is only replaced once the author agrees, and Undo brings it back" {
 
 test "the author is asked before a book is replaced that this tab hasn't heard of" {
   tab = open_tab("/")
-  tab.store(:unsent, "book", json.encode(small_book()), is_heard: false)
+  store_book(tab, small_book(), is_heard: false)
   tab.click("Start your own book")
   expect tab.is_visible("Replace “Small”?")
   tab.click("Cancel")
-  expect tab.stored(:unsent, "book") == json.encode(small_book())
+  expect saved_text(tab) == json.encode(small_book())
 }
 
 test "a saved book that can't be read is offered for download" {
   tab = open_tab("/")
-  tab.store(:unsent, "book", `{"title": "Cut sh`)
+  store_text(tab, `{"title": "Cut sh`)
   tab.reload()
   expect tab.has_text(role(:alert), "can’t be read")
   tab.click("Download what was saved")
@@ -90,7 +90,7 @@ test "a saved book that can't be read is offered for download" {
 
 test "a saved book that can't be read can still be downloaded once another has replaced it" {
   tab = open_tab("/")
-  tab.store(:unsent, "book", `{"title": "Cut sh`)
+  store_text(tab, `{"title": "Cut sh`)
   tab.reload()
   tab.click("Your book")
   tab.click("Start a new book")
@@ -149,7 +149,7 @@ test "whatever is saved over a book that can't be read, and however often, its t
   for visit, steps in visits {
     text = json.encode(small_book()).replace(`"words":1000`, "\"words\":\"draft {visit}\"")
     texts.push(text)
-    tab.store(:unsent, "book", text)
+    store_text(tab, text)
     tab.reload()
     for step in steps { tab.click(step) }
     tab.reload()

@@ -1,18 +1,14 @@
 // Deleting a scene never takes a setup from a payoff that the author wasn't asked about.
-import json
 import test_tabs { BrowserTab, css, open_tab, wait }
 import ../rules/book { Book }
 import ../rules/example_books { book_with_gale }
 import ../rules/scene { Scene }
 import ./models/model { drawn_book }
-import ./page_helpers { move, open_book, open_scene, question, saved, titles }
+import ./page_helpers {
+  ask_to_delete, asked_again, move, open_book, open_scene, question, saved, store_book, titles,
+}
 
 with test_tabs
-
-fn ask_to_delete(tab: BrowserTab, id: Int) {
-  open_scene(tab, id)
-  tab.click("Delete scene")
-}
 
 fn make_pay_off(tab: BrowserTab, payoff: Int, setup: Str) {
   open_scene(tab, payoff)
@@ -88,13 +84,11 @@ test "in any book, the question names just the scenes that then lose a setup" {
   expect question(tab).is_empty() and saved(tab) == model.without(book, scene)
 }
 
-const again = "The book has changed since you were asked."
-
 // Opens the question about Letter, and then has another tab save, which this one may not hear.
 fn ask_and_then_find(theirs: Book, is_heard: Bool) -> BrowserTab {
   tab = open_book(book_with_gale())
   ask_to_delete(tab, 2)
-  tab.store(:unsent, "book", json.encode(theirs), is_heard: is_heard)
+  store_book(tab, theirs, is_heard: is_heard)
   tab
 }
 
@@ -105,7 +99,7 @@ test "a payoff that another tab adds while the question is open is asked about t
   tab.click("Delete it")
   expect titles(tab, "Meeting") == ["Ball", "Letter"]
   expect question(tab)[1]
-    == "{again} Its payoffs will lose their setup: Scene 4, “Kiss” Scene 5, “Vows”"
+    == "{asked_again} Its payoffs will lose their setup: Scene 4, “Kiss” Scene 5, “Vows”"
   wait(1s)
   tab.click("Delete it")
   expect titles(tab, "Meeting") == ["Ball"] and saved(tab)?.board.scene(5)?.setups == [4]
@@ -118,7 +112,7 @@ test "any change in another tab has the question asked again, and she can still 
   tab = ask_and_then_find(theirs, is_heard: each(true, false))
   tab.click("Delete it")
   expect question(tab)
-    == ["Delete “Note”?", "{again} Its payoff will lose its setup: Scene 2, “Kiss”"]
+    == ["Delete “Note”?", "{asked_again} Its payoff will lose its setup: Scene 2, “Kiss”"]
   tab.press("escape")
   expect question(tab).is_empty() and tab.value("Title") == "Note" and saved(tab) == theirs
 }

@@ -1,8 +1,7 @@
-import json
 import test_tabs { css, open_tab, role }
 import ../rules/example_books { small_book }
 import ../rules/scene { Scene }
-import ./page_helpers { card, move, open_book, open_scene, titles }
+import ./page_helpers { ask_to_delete, card, move, open_book, open_scene, store_book, titles }
 
 with test_tabs
 
@@ -86,8 +85,7 @@ test "a scene that's set aside counts for nothing, and comes back with its notes
 
 test "a deleted scene can be taken back, along with its links" {
   tab = open_book()
-  open_scene(tab, 4)
-  tab.click("Delete scene")
+  ask_to_delete(tab, 4)
   tab.click("Delete it")
   expect titles(tab, "Middle") == ["Voyage"] and tab.count(css(".flag")) == 0
   tab.click("Take it back")
@@ -97,8 +95,7 @@ test "a deleted scene can be taken back, along with its links" {
 
 test "the offer to take back a deletion goes once something else has changed" {
   tab = open_book()
-  open_scene(tab, 4)
-  tab.click("Delete scene")
+  ask_to_delete(tab, 4)
   tab.click("Delete it")
   expect tab.is_visible("Take it back")
   tab.click("Add a scene to Middle")
@@ -141,7 +138,7 @@ test "a new scene is its own, even if a tab that this one hasn't heard from has 
   tab = open_book()
   var theirs = small_book()
   theirs.board.add(Scene { id: 7, title: "Theirs" }, 0)
-  tab.store(:unsent, "book", json.encode(theirs), is_heard: false)
+  store_book(tab, theirs, is_heard: false)
   tab.click("Add a scene to Meeting")
   expect tab.count(role(:dialog)) == 0 and titles(tab, "Meeting") == ["Ball", "Letter", "Theirs"]
   tab.click("Add a scene to Meeting")

@@ -1,12 +1,14 @@
 // "Empty Set aside", from its menu to Undo.
-import json
-import test_tabs { BrowserTab, css, open_blank_tab, open_tab, wait }
+import test_tabs { BrowserTab, css, open_tab, wait }
 import ../rules/board { Place }
 import ../rules/book { Book }
 import ../rules/example_books { book_with_gale, tangled_book }
 import ../rules/scene { Scene }
 import ./models/model
-import ./page_helpers { carry, open_book, open_scene, paste, question, saved, titles }
+import ./page_helpers {
+  ask_to_empty, asked_again, carry, open_book, open_on_phone, open_scene, paste, question, saved,
+  store_book, titles,
+}
 
 with test_tabs
 
@@ -19,11 +21,6 @@ fn revised_book() -> Book {
   book
 }
 
-fn empty(tab: BrowserTab) {
-  tab.click(menu)
-  tab.click("Empty Set aside")
-}
-
 fn summary(tab: BrowserTab) -> Text { tab.texts(css(".summary"))[0] }
 
 test "Set aside is emptied with no question, and stays empty after a reload" {
@@ -31,7 +28,7 @@ test "Set aside is emptied with no question, and stays empty after a reload" {
   new_book.click("Start your own book")
   new_book.click("Done")
   tab = open_book(revised_book())
-  empty(tab)
+  ask_to_empty(tab)
   expect question(tab).is_empty() and tab.is_visible("Deleted 2 scenes from Set aside.")
   expect tab.is_focused(menu)
   for _ in 0..2 {
@@ -65,7 +62,7 @@ test "a removed stage's scenes go too, in one step of Undo" {
   tab.click("Options for Reunion")
   tab.click("Remove this stage")
   before = saved(tab)
-  empty(tab)
+  ask_to_empty(tab)
   expect tab.is_visible("Deleted 3 scenes from Set aside.")
   expect summary(tab) == "Ann and Bo · 4 scenes · 7,500 words"
   tab.click("Undo")
@@ -82,7 +79,7 @@ test "a scene that another tab has put back in the book stays, and that tab foll
   other.type("Stage", "Reunion")
   other.click("Done")
   expect titles(tab, "Reunion") == ["Vows", "Gale"]
-  empty(tab)
+  ask_to_empty(tab)
   expect tab.is_visible("Deleted 1 scene from Set aside.")
   for shown in [tab, other] {
     expect summary(shown) == "Ann and Bo · 6 scenes · 10,500 words"
@@ -92,7 +89,7 @@ test "a scene that another tab has put back in the book stays, and that tab foll
 
 test "a scene that was emptied away is new to a pasted list" {
   tab = open_book(revised_book())
-  empty(tab)
+  ask_to_empty(tab)
   paste(tab, ["Title|Words", "Dream|700"])
   expect tab.texts(css(".new-scenes td:first-child .text")) == ["3. Dream"]
   tab.click("Apply")
@@ -106,7 +103,7 @@ const tangled_losses = "2 payoffs in the book will lose a setup: "
 
 test "it asks first if a scene in the book would lose its setup, and a no changes nothing" {
   tab = open_book(tangled_book())
-  empty(tab)
+  ask_to_empty(tab)
   expect question(tab) == ["Delete 2 scenes from Set aside?", tangled_losses]
   if each(false, true) { tab.click("Cancel") } else { tab.press("escape") }
   expect question(tab).is_empty() and saved(tab) == tangled_book()
@@ -115,7 +112,7 @@ test "it asks first if a scene in the book would lose its setup, and a no change
 
 test "a yes deletes the scenes and just the links to them, and one Undo brings all back" {
   tab = open_book(tangled_book())
-  empty(tab)
+  ask_to_empty(tab)
   tab.click("Empty it")
   expect tab.is_visible("Deleted 2 scenes from Set aside.") and tab.is_focused(menu)
   expect saved(tab)?.board.all_scenes().map(it => it.setups) == [[5, 3, 4], [], [1, 5], [2], [4]]
@@ -123,13 +120,11 @@ test "a yes deletes the scenes and just the links to them, and one Undo brings a
   expect saved(tab) == tangled_book() and tab.is_disabled("Undo")
 }
 
-const again = "The book has changed since you were asked."
-
 // Opens the question, has another tab save, which this one may not hear, and then says yes.
 fn agree_after(theirs: Book, is_heard: Bool) -> BrowserTab {
   tab = open_book(tangled_book())
-  empty(tab)
-  tab.store(:unsent, "book", json.encode(theirs), is_heard: is_heard)
+  ask_to_empty(tab)
+  store_book(tab, theirs, is_heard: is_heard)
   tab.double_click("Empty it")
   tab
 }
@@ -142,7 +137,7 @@ test "a scene that another tab sets aside under the question is asked about too"
   expect saved(tab) == theirs
     and question(tab) == [
       "Delete 3 scenes from Set aside?",
-      "{again} 3 payoffs in the book will lose a setup: Scene 1, “Ball”, pays off “Dream” and “Gale” "
+      "{asked_again} 3 payoffs in the book will lose a setup: Scene 1, “Ball”, pays off “Dream” and “Gale” "
         + "Scene 2, “Voyage”, pays off “Dream” Scene 3, “Kiss”, pays off “Letter”",
     ]
 
@@ -171,17 +166,13 @@ test "a yes deletes nothing if Set aside has since been emptied, or holds other 
 test "a scene that's being carried toward Set aside is let go, and isn't deleted" {
   tab = open_book(revised_book())
   carry(tab, "Vows", ["right"])
-  empty(tab)
+  ask_to_empty(tab)
   expect saved(tab) == model.emptied(revised_book()) and titles(tab, "Reunion") == ["Vows"]
 }
 
 test "a finger empties it on a phone" {
   set_time_limit(2m)
-  tab = open_blank_tab()
-  tab.add_touch_screen()
-  tab.resize(390, 800)
-  tab.visit("/")
-  tab.store(:unsent, "book", json.encode(revised_book()))
+  tab = open_on_phone(revised_book())
   tab.tap(menu)
   item = tab.bounding_box("Empty Set aside")
   expect item.x >= 0.0 and item.x + item.width <= 390.0 and item.y + item.height <= 800.0

@@ -4,7 +4,7 @@ import test_tabs { css }
 import ../rules/book { Book }
 import ../rules/example_books { small_book }
 import ../rules/scene { Part, Scene }
-import ./page_helpers { move, open_book, open_scene, saved }
+import ./page_helpers { Exit, ask_to_delete, leave_by, move, open_book, open_scene, saved }
 
 with test_tabs
 
@@ -26,8 +26,7 @@ fn annotated_book() -> Book {
 test "deleting a scene takes only its link from a set-aside scene that paid it off" {
   var book = annotated_book()
   tab = open_book(book)
-  open_scene(tab, 3)
-  tab.click("Delete scene")
+  ask_to_delete(tab, 3)
   tab.click("Delete it")
   tab.reload()
   dream = saved(tab)?.board.scene(6) else panic("the dream has gone")
@@ -108,25 +107,15 @@ test "Undo goes back 200 steps" {
   expect tab.is_disabled("Undo")
 }
 
-type Exit = escape | enter | done | outside | next_scene
-
 test "what's typed in any field of the editor is kept, however she leaves it" {
   set_time_limit(3m)
   field = each("Title", "Words", "Who else appears", "Notes")
   tab = open_book()
   open_scene(tab, 1)
   tab.type(field, "77")
-  match each(Exit.all) {
-    :escape => tab.press("escape")
-    :enter => tab.press_in("Title", "enter")
-    :done => tab.click("Done")
-    :outside => {
-      tab.point_at(css("dialog"), -200.0, 300.0)
-      tab.pointer_down()
-      tab.pointer_up()
-    }
-    :next_scene => tab.click("Next scene")
-  }
+
+  // In Notes, Enter would start a new line.
+  leave_by(tab, each(Exit.all.filter(exit => exit != :enter)))
 
   var book = small_book()
   book.board.change_scene(1, ball => match field {

@@ -1,11 +1,13 @@
 // Pressing a card's handle and then a line. Each press is at a place on the screen, whatever
 // element is there.
 import random
-import test_tabs { BoundingBox, BrowserTab, css, open_tab, wait }
+import test_tabs { BrowserTab, css, open_tab, wait }
 import ../rules/book { Book }
 import ../rules/example_books { plain_book }
 import ./models/model { drawn_book }
-import ./page_helpers { open_book, open_on_phone, saved, titles }
+import ./page_helpers {
+  ShownCard, column_named, open_book, open_on_phone, saved, shown_cards, titles,
+}
 
 with test_tabs
 
@@ -37,8 +39,6 @@ fn press_at(tab: BrowserTab, pointer: Pointer, x: F64, y: F64) {
 
   wait(1s)
 }
-
-fn column_named(name: Str) -> Text { css(".stage[aria-label='{name}']") }
 
 // Presses one of a stage's lines, which are counted from the top.
 fn press_line(tab: BrowserTab, pointer: Pointer, stage: Str, line: Size) {
@@ -110,19 +110,6 @@ test "the sample's seal pup lands just below scene 7" {
   press_at(tab, :mouse, card.x + 100.0, card.y + card.height + 5.0)
   expect tab.texts(css(".scene h3"))[6..8]
     == ["7 In the harbour archive", "8 Rescuing the seal pup"]
-}
-
-data ShownCard { title: Text, box: BoundingBox }
-
-// A column's cards from the top. A carried card stays where it was in the document, so this goes by
-// the screen.
-fn shown_cards(tab: BrowserTab, column: Str) -> List<ShownCard> {
-  (names, boxes) = (tab.texts(css(".scene .title")), tab.bounding_boxes(css(".sortable-row")))
-  frame = tab.bounding_box(column_named(column))
-  var cards = List.filled_by(names.size, at => ShownCard { title: names[at], box: boxes[at] })
-  cards.retain(card => frame.x <= card.box.x < frame.x + frame.width)
-  cards.sort_with((a, b) => a.box.y < b.box.y)
-  cards
 }
 
 // The top and bottom of the space that has this many cards above it. At either end of a column,

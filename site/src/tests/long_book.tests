@@ -2,7 +2,7 @@ import test_tabs { css }
 import ../rules/board { Place }
 import ../rules/book { Book }
 import ../rules/scene { Lead, Part, Scene }
-import ./page_helpers { move, open_book, open_scene, question }
+import ./page_helpers { ask_to_delete, ask_to_empty, move, open_book, question }
 
 with test_tabs
 
@@ -43,8 +43,7 @@ test "the question about a scene with 159 payoffs lists them all, and fits a pho
   for id in 2..=160 { book.board.change_scene(id, scene => scene.setups = [1]) }
   tab = open_book(book)
   tab.resize(390, 740)
-  open_scene(tab, 1)
-  tab.click("Delete scene")
+  ask_to_delete(tab, 1)
   lines = List.filled_by(159, at => "Scene {at + 2}, “Scene {at + 2}”")
   expect tab.texts(css("[role=alertdialog] > p"))[0].cut_text(": ").1 == lines.join(" ")
   for box in tab.bounding_boxes(css("[role=alertdialog] :is(h2, button)")) {
@@ -61,8 +60,7 @@ test "80 scenes are emptied away at once, and the question about 80 payoffs fits
   for id in 1..=80 { book.board.move(2 * id - 1, Place { stage: none, row: id }) }
   tab = open_book(book)
   tab.resize(390, 740)
-  tab.click("Options for Set aside")
-  tab.click("Empty Set aside")
+  ask_to_empty(tab)
   lines = List.filled_by(80, at => {
     "Scene {at + 1}, “Scene {2 * at + 2}”, pays off “Scene {2 * at + 1}”"
   })

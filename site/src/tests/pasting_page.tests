@@ -1,5 +1,4 @@
 // "Paste a scene list", from the box to the board.
-import json
 import random
 import test_tabs { BrowserTab, css, open_tab, role, wait }
 import ../rules/book { Book }
@@ -7,7 +6,9 @@ import ../rules/example_books { book_with_gale, plain_book, small_book }
 import ../rules/helpers { tabbed }
 import ../rules/scene { Scene }
 import ./models/model { drawn_book, has_ann, has_bo }
-import ./page_helpers { card, open_book, open_scene, paste, saved, titles }
+import ./page_helpers {
+  ask_to_delete, card, open_book, open_scene, paste, press_outside, saved, store_book, titles,
+}
 
 with test_tabs
 
@@ -395,7 +396,7 @@ test "nothing is applied until the preview has caught up with another tab" {
     open_scene(other, 1)
     other.type("Title", "Dance")
   } else {
-    tab.store(:unsent, "book", json.encode(with_ball_as_dance()), is_heard: false)
+    store_book(tab, with_ball_as_dance(), is_heard: false)
     tab.click("Apply")
     expect tab.is_focused(css("#paste-outcome"))
   }
@@ -416,7 +417,7 @@ test "a click that was meant for the old preview doesn't apply the new one" {
   tab = open_book()
   paste(tab, ["Title|Words", "Ball|1200"])
   is_heard = each(true, false)
-  tab.store(:unsent, "book", json.encode(with_ball_as_dance()), is_heard: is_heard)
+  store_book(tab, with_ball_as_dance(), is_heard: is_heard)
   if not is_heard { tab.double_click("Apply") }
   expect obstacle(tab) == afresh and saved(tab) == with_ball_as_dance()
 }
@@ -426,20 +427,19 @@ test "another tab's change can give the list a mistake, or leave it nothing to d
   paste(tab, ["Title|Words", "Ball|1200"])
   var theirs = small_book()
   theirs.board.change_scene(2, letter => letter.title = "Ball")
-  tab.store(:unsent, "book", json.encode(theirs))
+  store_book(tab, theirs)
   wait(2s)
   expect obstacle(tab) == "Correct the mistakes first." and totals(tab).is_empty()
   theirs = small_book()
   theirs.board.change_scene(1, ball => ball.words = 1200)
-  tab.store(:unsent, "book", json.encode(theirs))
+  store_book(tab, theirs)
   wait(2s)
   expect obstacle(tab) == "{afresh} Nothing would change."
 }
 
 test "a deletion that's taken back under the preview is in the next one" {
   tab = open_book()
-  open_scene(tab, 3)
-  tab.click("Delete scene")
+  ask_to_delete(tab, 3)
   paste(tab, ["Title|Words", "Voyage|10"])
   expect rows_of(tab, "new-scenes").size == 1
   tab.click("Take it back")
@@ -527,8 +527,6 @@ test "a click outside the dialog doesn't lose the text" {
   set_time_limit(2m)
   tab = open_book()
   paste(tab, ["Title", "Storm"])
-  tab.point_at(css("dialog"), -40, 20)
-  tab.pointer_down()
-  tab.pointer_up()
+  press_outside(tab)
   expect tab.value("Your list") == "Title\nStorm"
 }

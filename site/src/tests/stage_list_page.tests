@@ -1,5 +1,4 @@
 // Looking through the editor's Stage list doesn't cost a scene its row.
-import json
 import random
 import test_tabs { BrowserTab, css, open_tab }
 import ../rules/board { Place }
@@ -7,7 +6,7 @@ import ../rules/book { Book }
 import ../rules/example_books { book_with_gale }
 import ../rules/scene { Scene }
 import ./models/model { drawn_book }
-import ./page_helpers { open_book, open_scene, saved, titles }
+import ./page_helpers { ask_to_delete, open_book, open_scene, saved, store_book, titles }
 
 with test_tabs
 
@@ -65,8 +64,7 @@ test "closing the editor forgets the old row" {
 
 test "a scene's row counts a neighbor that was taken back after the editor opened" {
   tab = open_book()
-  open_scene(tab, 3)
-  tab.click("Delete scene")
+  ask_to_delete(tab, 3)
   open_scene(tab, 4)
   tab.click("Take it back")
   tab.type("Stage", "Reunion")
@@ -119,7 +117,7 @@ test "any run of choices leaves the book as the model does, whatever came before
       start = moved
       start.board.move(scene.id, Place { stage: start.board.find(scene.id)?.stage, row: 0 })
       start.title = "Theirs"
-      tab.store(:unsent, "book", json.encode(start), is_heard: interruption == :other_tab)
+      store_book(tab, start, is_heard: interruption == :other_tab)
       if interruption == :unheard_tab {
         tab.type("Stage", "Set aside")
         expect saved(tab) == start

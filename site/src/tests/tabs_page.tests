@@ -4,20 +4,16 @@ import test_tabs { BrowserTab, css, open_tab, wait }
 import ../rules/book { Book }
 import ../rules/example_books { small_book }
 import ./models/model { drawn_book }
-import ./page_helpers { move, open_book, open_scene, saved }
+import ./page_helpers { move, open_book, open_scene, saved, store_book }
 
 with test_tabs
-
-fn save_unheard(tab: BrowserTab, theirs: Book) {
-  tab.store(:unsent, "book", json.encode(theirs), is_heard: false)
-}
 
 test "a key in a tab that's behind doesn't wipe out the notes that another has written" {
   tab = open_book()
   open_scene(tab, 3)
   var theirs = small_book()
   theirs.board.change_scene(3, voyage => voyage.notes = "A whole evening’s work")
-  save_unheard(tab, theirs)
+  store_book(tab, theirs, is_heard: false)
   tab.press_in("Notes", "x")
   expect saved(tab) == theirs and tab.value("Notes") == "A whole evening’s work"
 }
@@ -26,7 +22,7 @@ test "a tab that's behind doesn't remove the stage that has taken another's plac
   tab = open_book()
   var theirs = small_book()
   theirs.board.swap_stages(0)
-  save_unheard(tab, theirs)
+  store_book(tab, theirs, is_heard: false)
   tab.click("Options for Meeting")
   tab.click("Remove this stage")
   expect saved(tab) == theirs and not tab.has_text(css("body"), "Removed")
@@ -36,7 +32,7 @@ test "a backup from a tab that's behind has the other's work" {
   tab = open_book()
   tab.click("Your book")
   theirs = Book { ..small_book(), title: "Theirs" }
-  save_unheard(tab, theirs)
+  store_book(tab, theirs, is_heard: false)
   tab.click("Download a backup")
   expect json.try_decode<Book>(tab.downloads()[0].text()) == theirs
 }
@@ -46,7 +42,7 @@ test "agreeing to replace one book doesn't replace another that has come since" 
   tab.click("Your book")
   tab.click("Start a new book")
   theirs = Book { ..small_book(), title: "Theirs" }
-  tab.store(:unsent, "book", json.encode(theirs))
+  store_book(tab, theirs)
   tab.click("Replace it")
   expect saved(tab) == theirs and tab.is_visible("Replace “Theirs”?")
   wait(1s)
@@ -135,7 +131,7 @@ test "a control only changes the book that the author was looking at, and says i
   tab = open_book()
   if each(false, true) {
     theirs = drawn_book(Int(control))
-    work(tab, control, () => save_unheard(tab, theirs))
+    work(tab, control, () => store_book(tab, theirs, is_heard: false))
     expect saved(tab) == theirs and tab.texts(css("h1")) == ["Drawn"]
     expect tab.count(css(".toast")) == 1 and tab.has_text(css(".toast"), "another tab")
   } else {
@@ -150,7 +146,7 @@ test "whatever leaves the page is of the book that's saved" {
   theirs = drawn_book(0)
   tab = open_book()
   tab.click(dialog)
-  save_unheard(tab, theirs)
+  store_book(tab, theirs, is_heard: false)
   tab.click(button)
   text = tab.copied() else tab.downloads()[0].text()
   if dialog == "Outline" {
@@ -163,7 +159,7 @@ test "whatever leaves the page is of the book that's saved" {
 test "a tab catches up when the author comes back to it" {
   tab = open_book()
   tab.hide()
-  save_unheard(tab, drawn_book(0))
+  store_book(tab, drawn_book(0), is_heard: false)
   tab.show()
   wait(1s)
   expect tab.texts(css("h1")) == ["Drawn"]
@@ -186,7 +182,7 @@ test "after another tab's change, an open sheet shows just what a newly opened o
   opener = each(css("[data-scene='1']"), "Your book", "Outline")
   tab = open_book(drawn_book(seed))
   tab.click(opener)
-  tab.store(:unsent, "book", json.encode(drawn_book(seed + 3)))
+  store_book(tab, drawn_book(seed + 3))
   followed = tab.screen()
   tab.reload()
   tab.click(opener)
@@ -196,7 +192,7 @@ test "after another tab's change, an open sheet shows just what a newly opened o
 test "a length that was refused doesn't stay in its field" {
   tab = open_book()
   open_scene(tab, 1)
-  save_unheard(tab, Book { ..small_book(), title: "Theirs" })
+  store_book(tab, Book { ..small_book(), title: "Theirs" }, is_heard: false)
   tab.press_in("Words", "7")
   expect tab.value("Words") == "1000"
 }
@@ -207,7 +203,7 @@ test "a slip in the length goes back to the other tab's count, even in the middl
   tab.type("Words", "12")
   var theirs = small_book()
   theirs.board.change_scene(1, ball => ball.words = 4321)
-  tab.store(:unsent, "book", json.encode(theirs))
+  store_book(tab, theirs)
   tab.press("x")
   expect saved(tab) == theirs
 }
@@ -218,7 +214,7 @@ test "changes that couldn't be saved and another tab's that were don't erase eac
   tab.type("Name of stage 1", "Ours")
   tab.set_storage_full(false)
   theirs = Book { ..small_book(), title: "Theirs" }
-  tab.store(:unsent, "book", json.encode(theirs))
+  store_book(tab, theirs)
   move(tab, "Voyage", ["down"])
   expect saved(tab) == theirs and tab.has_text(css("body"), "be saved")
   tab.click("Your book")

@@ -1,11 +1,10 @@
 // A setup that's typed under "Pays off" is linked, or the author is told that it wasn't.
-import json
 import random
 import test_tabs { BrowserTab, css, role }
 import ../rules/book { Book }
 import ../rules/example_books { plain_book }
 import ./models/model { drawn_book }
-import ./page_helpers { open_book, open_on_phone, open_scene, saved }
+import ./page_helpers { Exit, leave_by, open_book, open_on_phone, open_scene, saved, store_book }
 
 with test_tabs
 
@@ -124,14 +123,14 @@ test "the author is told if another tab deletes the scene while she's typing" {
   tab = type_for_ball(plain_book(), "kiss")
   var theirs = plain_book()
   theirs.board.delete(1)
-  tab.store(:unsent, "book", json.encode(theirs))
+  store_book(tab, theirs)
   expect tab.count(css("dialog")) == 0 and warnings(tab) == [book_changed] and saved(tab) == theirs
 }
 
 test "a tab that has missed a save links nothing, and says so" {
   tab = type_for_ball(plain_book(), "kiss")
   theirs = with_vows_as("Theirs")
-  tab.store(:unsent, "book", json.encode(theirs), is_heard: false)
+  store_book(tab, theirs, is_heard: false)
   tab.click("Done")
   expect saved(tab) == theirs and warnings(tab) == [book_changed]
 }
@@ -153,26 +152,6 @@ test "on a phone, one tap on Done links the title, or shows the whole warning" {
   }
 }
 
-type Exit = done | next_scene | escape | enter | tab_key | other_field | outside
-
-fn leave_by(tab: BrowserTab, exit: Exit) {
-  // This closes the list, which may be in the way, and from which Enter would pick.
-  tab.press("escape")
-  match exit {
-    :done => tab.click("Done")
-    :next_scene => tab.click(if tab.is_enabled("Next scene") { "Next scene" } else { "Done" })
-    :escape => tab.press("escape")
-    :enter => tab.press("enter")
-    :tab_key => tab.press("tab")
-    :other_field => tab.click("Words")
-    :outside => {
-      tab.point_at(css("dialog"), -40, 20)
-      tab.pointer_down()
-      tab.pointer_up()
-    }
-  }
-}
-
 // The drawn titles are S1, S2 and so on, so S1 is often a part of others. Here two are "Twin".
 test "however the author leaves, what she typed is linked or quoted back to her, and never both" {
   set_time_limit(3m)
@@ -187,6 +166,9 @@ test "however the author leaves, what she typed is linked or quoted back to her,
   tab = open_book(book)
   tab.press_in(css("#scene-{payoff.id}"), "enter")
   tab.type("Pays off", typed)
+
+  // This closes the list, which may be in the way, and from which Enter would pick.
+  tab.press("escape")
   leave_by(tab, exit)
 
   var expected = copy book
