@@ -87,6 +87,17 @@ test "whatever is typed, the headings are the board's" (columns: List<List<Text>
   expect read_markdown(markdown(book)).filter(line => line.starts_with("#")) == expected
 }
 
+test "no book's title, stage's name or lead's name can pass for a heading" (typed: Text) {
+  trap = "{typed}\n### 1. Trap\r## Trap"
+  person = Person { name: trap }
+  var book = Book { title: trap, first: person, second: person, board: board_of([[1]]) }
+  book.board.rename_stage(0, trap)
+  book.board.change_scene(1, scene => scene.viewpoint = Lead.first)
+
+  expect read_markdown(markdown(book)).filter(line => line.starts_with("#"))
+    == ["# {book.name()}", "## {book.board.stages[0].heading()}", "### 1. Scene 1"]
+}
+
 test "each of a scene's setups is named in reading order, with a warning on the later ones" {
   var book = Book { board: board_of([[4, 1], [], [5, 2, 3]], aside: [8, 9]) }
   book.board.change_scene(5, scene => scene.setups = [3, 9, 1, 2, 8, 4])
@@ -97,17 +108,6 @@ test "each of a scene's setups is named in reading order, with a warning on the 
     "Pays off scene 5, “Scene 3” ⚠ which comes later",
     "⚠ Pays off a scene that is set aside",
   ]
-}
-
-test "nor can the book's title, a stage's name or a lead's pass for a heading" (typed: Text) {
-  trap = "{typed}\n### 1. Trap\r## Trap"
-  person = Person { name: trap }
-  var book = Book { title: trap, first: person, second: person, board: board_of([[1]]) }
-  book.board.rename_stage(0, trap)
-  book.board.change_scene(1, scene => scene.viewpoint = Lead.first)
-
-  expect read_markdown(markdown(book)).filter(line => line.starts_with("#"))
-    == ["# {book.name()}", "## {book.board.stages[0].heading()}", "### 1. Scene 1"]
 }
 
 test "a lead's name that starts like Markdown stays a name" {

@@ -1,7 +1,5 @@
 import test_tabs { css, open_tab }
-import ../rules/book { Book }
-import ../rules/example_books { small_book }
-import ./page_helpers { card, carry, move, open_book, store_book, titles }
+import ./page_helpers { card, carry, move, open_book, titles }
 
 with test_tabs
 
@@ -62,21 +60,4 @@ test "a move is undone and redone, and one that's abandoned leaves nothing to un
   expect titles(tab, "Meeting") == ["Ball", "Letter"]
   tab.click("Redo")
   expect titles(tab, "Meeting") == ["Letter", "Ball"] and tab.is_disabled("Redo")
-}
-
-test "two tabs keep each other's moves, and neither can undo the other's" {
-  tab = open_book()
-  other = open_tab("/")
-  move(tab, "Ball", ["down"])
-  move(other, "Voyage", ["down"])
-  expect tab.texts(css(".scene .title")) == ["Letter", "Ball", "Kiss", "Voyage", "Vows", "Dream"]
-  expect tab.is_disabled("Undo") and other.is_enabled("Undo")
-}
-
-test "Undo doesn't erase work from a tab that this one hasn't heard from" {
-  tab = open_book()
-  move(tab, "Ball", ["down"])
-  store_book(tab, Book { ..small_book(), title: "Renamed" }, is_heard: false)
-  tab.click("Undo")
-  expect tab.texts(css("h1")) == ["Renamed"] and tab.is_disabled("Undo")
 }

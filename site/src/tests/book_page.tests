@@ -1,7 +1,7 @@
 import json
 import test_tabs { css, open_tab, role }
 import ../rules/example_books { small_book }
-import ./page_helpers { card, move, open_book, saved_text, store_book, store_text, titles }
+import ./page_helpers { card, move, open_book, saved_text, store_text, titles }
 
 with test_tabs
 
@@ -68,15 +68,6 @@ test "a book is only replaced once the author agrees, and Undo brings it back" {
   expect tab.count(css(".scene")) == 0
   tab.click("Undo")
   expect tab.count(css(".scene")) == 6
-}
-
-test "the author is asked before a book is replaced that this tab hasn't heard of" {
-  tab = open_tab("/")
-  store_book(tab, small_book(), is_heard: false)
-  tab.click("Start your own book")
-  expect tab.is_visible("Replace “Small”?")
-  tab.click("Cancel")
-  expect saved_text(tab) == json.encode(small_book())
 }
 
 test "a saved book that can't be read is offered for download" {

@@ -1,7 +1,7 @@
-import test_tabs { css, open_tab, role }
+import test_tabs { css, role }
 import ../rules/example_books { small_book }
 import ../rules/scene { Scene }
-import ./page_helpers { ask_to_delete, card, move, open_book, open_scene, store_book, titles }
+import ./page_helpers { ask_to_delete, card, move, open_book, open_scene, titles }
 
 with test_tabs
 
@@ -102,16 +102,6 @@ test "the offer to take back a deletion goes once something else has changed" {
   expect not tab.is_visible("Take it back")
 }
 
-test "the editor closes if another tab deletes its scene" {
-  tab = open_book()
-  other = open_tab("/")
-  open_scene(tab, 6)
-  open_scene(other, 6)
-  other.click("Delete scene")
-  other.click("Add a scene to Middle")
-  expect tab.count(role(:dialog)) == 0 and other.count(role(:dialog)) == 1
-}
-
 test "a click on a card places a lifted scene, and otherwise opens the card" {
   tab = open_book()
   tab.click("Move Ball")
@@ -132,18 +122,6 @@ test "a double click on a card leaves its editor open" {
   tab.point_at(css("[data-scene='1']"), 80.0, 12.0)
   tab.double_click(css("[data-scene='1']"))
   expect tab.value("Title") == "Ball"
-}
-
-test "a new scene is its own, even if a tab that this one hasn't heard from has just added one" {
-  tab = open_book()
-  var theirs = small_book()
-  theirs.board.add(Scene { id: 7, title: "Theirs" }, 0)
-  store_book(tab, theirs, is_heard: false)
-  tab.click("Add a scene to Meeting")
-  expect tab.count(role(:dialog)) == 0 and titles(tab, "Meeting") == ["Ball", "Letter", "Theirs"]
-  tab.click("Add a scene to Meeting")
-  tab.type("Title", "Ours")
-  expect titles(tab, "Meeting") == ["Ball", "Letter", "Theirs", "Ours"]
 }
 
 test "a backup that was edited by hand, with repeats and a huge id, can still be worked on" {

@@ -5,9 +5,7 @@ import test_tabs { BrowserTab, css, open_tab, wait }
 import ../rules/book { Book }
 import ../rules/example_books { plain_book }
 import ./models/model { drawn_book }
-import ./page_helpers {
-  ShownCard, column_named, open_book, open_on_phone, saved, shown_cards, titles,
-}
+import ./page_helpers { ShownCard, column_named, open_book, open_on_phone, saved, shown_cards, titles }
 
 with test_tabs
 

@@ -1,5 +1,5 @@
 import test_tabs { css, role }
-import ../rules/example_books { small_book, tangled_book }
+import ../rules/example_books { plain_book, small_book, tangled_book }
 import ./page_helpers { open_book, open_scene }
 
 with test_tabs
@@ -51,6 +51,14 @@ test "a scene with several links names them all, in both directions" {
   expect tab.texts(css(".sets-up")) == ["Sets up 1. Ball · 3. Voyage · Dream (set aside)"]
 }
 
+test "Done keeps a name that was typed but not entered" {
+  tab = open_book(plain_book())
+  open_scene(tab, 1)
+  tab.type("Who else appears", "Aunt Vi")
+  tab.click("Done")
+  expect tab.texts(css(".cast")) == ["With Aunt Vi"]
+}
+
 test "Escape keeps a name that was typed but not entered" {
   tab = open_book()
   open_scene(tab, 1)
@@ -59,7 +67,7 @@ test "Escape keeps a name that was typed but not entered" {
   expect tab.count(role(:dialog)) == 0 and tab.texts(css(".cast")) == ["With Aunt Vi"]
 }
 
-test "it keeps one that's like another scene's too, and the focus goes back to the card" {
+test "Escape keeps a name that's like another scene's, and the focus goes back to the card" {
   var book = small_book()
   book.board.change_scene(2, letter => letter.others = ["Violet"])
   tab = open_book(book)

@@ -6,9 +6,7 @@ import ../rules/example_books { book_with_gale, plain_book, small_book }
 import ../rules/helpers { tabbed }
 import ../rules/scene { Scene }
 import ./models/model { drawn_book, has_ann, has_bo }
-import ./page_helpers {
-  ask_to_delete, card, open_book, open_scene, paste, press_outside, saved, store_book, titles,
-}
+import ./page_helpers { ask_to_delete, card, open_book, open_scene, paste, press_outside, saved, store_book, titles }
 
 with test_tabs
 

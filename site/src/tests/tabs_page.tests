@@ -1,12 +1,54 @@
 // One book in two tabs. A tab that's frozen, or kept for the Back button, doesn't hear the other.
+// What another tab does to a deletion, a paste, a typed setup or the Stage list is tested with
+// each.
 import json
-import test_tabs { BrowserTab, css, open_tab, wait }
+import test_tabs { BrowserTab, css, open_tab, role, wait }
 import ../rules/book { Book }
 import ../rules/example_books { small_book }
+import ../rules/scene { Scene }
 import ./models/model { drawn_book }
-import ./page_helpers { move, open_book, open_scene, saved, store_book }
+import ./page_helpers { move, open_book, open_scene, saved, saved_text, store_book, titles }
 
 with test_tabs
+
+test "two tabs keep each other's moves, and neither can undo the other's" {
+  tab = open_book()
+  other = open_tab("/")
+  move(tab, "Ball", ["down"])
+  move(other, "Voyage", ["down"])
+  expect tab.texts(css(".scene .title")) == ["Letter", "Ball", "Kiss", "Voyage", "Vows", "Dream"]
+  expect tab.is_disabled("Undo") and other.is_enabled("Undo")
+}
+
+test "Undo doesn't erase work from a tab that this one hasn't heard from" {
+  tab = open_book()
+  move(tab, "Ball", ["down"])
+  store_book(tab, Book { ..small_book(), title: "Renamed" }, is_heard: false)
+  tab.click("Undo")
+  expect tab.texts(css("h1")) == ["Renamed"] and tab.is_disabled("Undo")
+}
+
+test "the editor closes if another tab deletes its scene" {
+  tab = open_book()
+  other = open_tab("/")
+  open_scene(tab, 6)
+  open_scene(other, 6)
+  other.click("Delete scene")
+  other.click("Add a scene to Middle")
+  expect tab.count(role(:dialog)) == 0 and other.count(role(:dialog)) == 1
+}
+
+test "a new scene is its own, even if a tab that this one hasn't heard from has just added one" {
+  tab = open_book()
+  var theirs = small_book()
+  theirs.board.add(Scene { id: 7, title: "Theirs" }, 0)
+  store_book(tab, theirs, is_heard: false)
+  tab.click("Add a scene to Meeting")
+  expect tab.count(role(:dialog)) == 0 and titles(tab, "Meeting") == ["Ball", "Letter", "Theirs"]
+  tab.click("Add a scene to Meeting")
+  tab.type("Title", "Ours")
+  expect titles(tab, "Meeting") == ["Ball", "Letter", "Theirs", "Ours"]
+}
 
 test "a key in a tab that's behind doesn't wipe out the notes that another has written" {
   tab = open_book()
@@ -35,6 +77,15 @@ test "a backup from a tab that's behind has the other's work" {
   store_book(tab, theirs, is_heard: false)
   tab.click("Download a backup")
   expect json.try_decode<Book>(tab.downloads()[0].text()) == theirs
+}
+
+test "the author is asked before a book is replaced that this tab hasn't heard of" {
+  tab = open_tab("/")
+  store_book(tab, small_book(), is_heard: false)
+  tab.click("Start your own book")
+  expect tab.is_visible("Replace “Small”?")
+  tab.click("Cancel")
+  expect saved_text(tab) == json.encode(small_book())
 }
 
 test "agreeing to replace one book doesn't replace another that has come since" {

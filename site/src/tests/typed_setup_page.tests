@@ -109,14 +109,6 @@ test "a scene that's deleted and taken back has the setup that was typed" {
   expect saved(tab) == with_setups_of_ball(plain_book(), [4])
 }
 
-test "Done keeps a name that was typed but not entered" {
-  tab = open_book(plain_book())
-  open_scene(tab, 1)
-  tab.type("Who else appears", "Aunt Vi")
-  tab.click("Done")
-  expect tab.texts(css(".cast")) == ["With Aunt Vi"]
-}
-
 const book_changed = "The book changed as you typed “kiss”, so no setup was added to “Ball”."
 
 test "the author is told if another tab deletes the scene while she's typing" {
