@@ -92,6 +92,7 @@ pub fn plain_book() -> Book {
   })
 
   Book {
+    title: "Small",
     first: Person { name: "Ann" },
     second: Person { name: "Bo" },
     board: Board.of(stages, []) else panic("an id repeats"),

@@ -1,5 +1,6 @@
 import test_tabs { css }
 import ../rules/book { Book }
+import ../rules/scene { Scene }
 import ./page_helpers { carry, move, open_book, places }
 
 with test_tabs
@@ -17,6 +18,15 @@ test "each arc passes through its lead's trust at the end of each scene" {
       + " C 20,88.89 20,88.89 30,88.89 C 45,88.89 45,88.89 60,88.89"
       + " C 67.5,88.89 67.5,44.44 75,44.44 C 87.5,44.44 87.5,22.22 100,22.22"
   expect tab.texts(css(".legend li"))[..2] == ["Ann +1 to +5", "Bo 0 to +5"]
+}
+
+test "the arcs show their dots up to 60 scenes, and no further" {
+  set_time_limit(2m)
+  count = each(60, 61)
+  var book = Book.blank()
+  for id in 1..=count { book.board.add(Scene { id, words: 1000 }, 0) }
+  tab = open_book(book)
+  expect tab.is_visible(css(".dot")) == (count == 60)
 }
 
 test "the axes and the stages are marked where they fall" {

@@ -4,7 +4,9 @@ import ../rules/book { Book }
 import ../rules/example_books { book_with_gale }
 import ../rules/scene { Scene }
 import ./models/model { drawn_book }
-import ./page_helpers { ask_to_delete, asked_again, move, open_book, open_scene, question, saved, store_book, titles }
+import ./page_helpers {
+  ask_to_delete, asked_again, move, open_book, open_scene, question, saved, store_book, titles,
+}
 
 with test_tabs
 

@@ -5,7 +5,10 @@ import ../rules/book { Book }
 import ../rules/example_books { book_with_gale, tangled_book }
 import ../rules/scene { Scene }
 import ./models/model
-import ./page_helpers { ask_to_empty, asked_again, carry, open_book, open_on_phone, open_scene, paste, question, saved, store_book, titles }
+import ./page_helpers {
+  ask_to_empty, asked_again, carry, open_book, open_on_phone, open_scene, paste, question, saved,
+  store_book, titles,
+}
 
 with test_tabs
 

@@ -1,7 +1,7 @@
 // A flag has to reach the author wherever she looks, however many others there are.
 import test_tabs { css }
-import ../rules/example_books { tangled_book }
-import ./page_helpers { open_book, open_scene }
+import ../rules/example_books { plain_book, tangled_book }
+import ./page_helpers { carry, open_book, open_scene }
 
 with test_tabs
 
@@ -67,4 +67,26 @@ test "the outline names every setup and keeps every warning, on the screen and i
     expect tab.texts(css(".entry:nth-child({number} of .entry) li")) == details
     expect text.contains("\n\n- {details.join("\n- ")}\n\n")
   }
+}
+
+test "a carried scene's flags are worth a look at once, but reach the card when it's put down" {
+  (title, keys, finding, flag) = each(
+    (
+      "Kiss",
+      "right right",
+      "Setup is set aside “Vows” needs “Kiss”.",
+      "Its setup, “Kiss”, is set aside",
+    ),
+    (
+      "Vows",
+      "left",
+      "Payoff before its setup “Vows” needs “Kiss” first.",
+      "Before its setup, “Kiss”",
+    ),
+  )
+  tab = open_book(plain_book())
+  carry(tab, title, keys.split(' ').list())
+  expect tab.texts(css(".findings .unready")) == [finding] and tab.count(css(".flag")) == 0
+  tab.press("enter")
+  expect tab.texts(css("[data-scene='5'] .flag")) == [flag] and tab.count(css(".flag")) == 1
 }

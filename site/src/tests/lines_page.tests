@@ -2,10 +2,14 @@
 // element is there.
 import random
 import test_tabs { BrowserTab, css, open_tab, wait }
+import ../rules/board { Board }
 import ../rules/book { Book }
 import ../rules/example_books { plain_book }
+import ../rules/scene { Scene }
 import ./models/model { drawn_book }
-import ./page_helpers { ShownCard, column_named, open_book, open_on_phone, saved, shown_cards, titles }
+import ./page_helpers {
+  ShownCard, column_named, open_book, open_on_phone, paste, saved, shown_cards, titles,
+}
 
 with test_tabs
 
@@ -108,6 +112,25 @@ test "the sample's seal pup lands just below scene 7" {
   press_at(tab, :mouse, card.x + 100.0, card.y + card.height + 5.0)
   expect tab.texts(css(".scene h3"))[6..8]
     == ["7 In the harbour archive", "8 Rescuing the seal pup"]
+}
+
+test "in a book with no stages, Set aside is rearranged, and keeps its order when a paste adds one" {
+  set_time_limit(2m)
+  aside = [Scene { id: 1, title: "Dream" }, Scene { id: 2, title: "Gale" }]
+  tab = open_for(:mouse, Book {
+    ..plain_book(),
+    board: Board.of([], aside) else panic("an id repeats"),
+  })
+
+  press_handle(tab, :mouse, "Gale")
+  dream = shown_cards(tab, "Set aside")[0].box
+  press_at(tab, :mouse, dream.x + dream.width / 2.0, dream.y - 3.0)
+  expect titles(tab, "Set aside") == ["Gale", "Dream"]
+  paste(tab, ["Title|Stage", "Storm|Spark"])
+  expect tab.texts(css(".new-stages li")) == ["“Spark” will be stage 1."]
+  tab.click("Apply")
+  expect tab.texts(css(".scene h3")) == ["1 Storm", "Gale", "Dream"]
+  expect titles(tab, "Set aside") == ["Gale", "Dream"]
 }
 
 // The top and bottom of the space that has this many cards above it. At either end of a column,

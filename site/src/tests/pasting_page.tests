@@ -6,7 +6,9 @@ import ../rules/example_books { book_with_gale, plain_book, small_book }
 import ../rules/helpers { tabbed }
 import ../rules/scene { Scene }
 import ./models/model { drawn_book, has_ann, has_bo }
-import ./page_helpers { ask_to_delete, card, open_book, open_scene, paste, press_outside, saved, store_book, titles }
+import ./page_helpers {
+  ask_to_delete, card, open_book, open_scene, paste, press_outside, saved, store_book, titles,
+}
 
 with test_tabs
 
@@ -374,6 +376,19 @@ test "a title that two scenes have, but for their apostrophes, is a mistake" {
     "Row 2: The title “Ann's ball” matches 2 scenes.",
     "Row 3: The setup “ann's ball” matches 2 scenes.",
   ]
+}
+
+test "a no-break space matches a plain one, and only a title that's pasted loses it" {
+  var book = plain_book()
+  book.board.change_scene(1, ball => ball.title = "Mr\u{a0}Darcy")
+  tab = open_book(book)
+  paste(tab, ["Title|Words", "mr darcy|1200", "St\u{a0}Ives"])
+  tab.click("Apply")
+  expect tab.texts(css(".summary")) == ["Ann and Bo · 6 scenes · 10,200 words"]
+  tab.click("Outline")
+  tab.click("Download")
+  text = tab.downloads()[0].text()
+  expect text.contains("\n### 1. Mr\u{a0}Darcy\n") and text.contains("\n### 2. St Ives\n")
 }
 
 const afresh = "The book has changed, so this preview is a fresh one."

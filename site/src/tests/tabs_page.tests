@@ -4,10 +4,12 @@
 import json
 import test_tabs { BrowserTab, css, open_tab, role, wait }
 import ../rules/book { Book }
-import ../rules/example_books { small_book }
+import ../rules/example_books { plain_book, small_book }
 import ../rules/scene { Scene }
 import ./models/model { drawn_book }
-import ./page_helpers { move, open_book, open_scene, saved, saved_text, store_book, titles }
+import ./page_helpers {
+  move, open_book, open_scene, question, saved, saved_text, store_book, titles,
+}
 
 with test_tabs
 
@@ -99,6 +101,20 @@ test "agreeing to replace one book doesn't replace another that has come since" 
   wait(1s)
   tab.click("Replace it")
   expect saved(tab) == Book.blank()
+}
+
+test "agreeing to replace a book does nothing if this tab has missed a save, and it says so" {
+  tab = open_book(plain_book())
+  tab.click("Your book")
+  tab.click("Start a new book")
+  theirs = Book { ..plain_book(), title: "Theirs" }
+  store_book(tab, theirs, is_heard: false)
+  tab.click("Replace it")
+  expect tab.texts(css("h1")) == ["Theirs"] and tab.count(css(".scene")) == 5
+  expect question(tab).is_empty() and saved(tab) == theirs
+  expect tab.is_visible(
+    "The book had changed in another tab. It’s up to date now, so try that again."
+  )
 }
 
 // Every control that changes the book.

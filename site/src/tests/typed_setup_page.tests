@@ -3,8 +3,11 @@ import random
 import test_tabs { BrowserTab, css, role }
 import ../rules/book { Book }
 import ../rules/example_books { plain_book }
+import ../rules/scene { Scene }
 import ./models/model { drawn_book }
-import ./page_helpers { Exit, leave_by, open_book, open_on_phone, open_scene, saved, store_book }
+import ./page_helpers {
+  Exit, leave_by, open_book, open_on_phone, open_scene, paste, saved, store_book,
+}
 
 with test_tabs
 
@@ -99,6 +102,43 @@ test "a title matches as in a pasted list, and the field's own list offers it" {
   expect tab.texts(css("[role=option]")) == ["5. Bo’s “vows”"]
   tab.click("Done")
   expect saved(tab) == with_setups_of_ball(book, [5])
+}
+
+test "untitled scenes are labeled alike in the list and in a preview, but typing that links none" {
+  var book = with_vows_as("")
+  book.board.add(Scene { id: 6 }, none)
+  labels: List<Text> = [
+    "2. Letter",
+    "3. Voyage",
+    "4. Kiss",
+    "5. Untitled scene",
+    "Untitled scene (set aside)",
+  ]
+  tab = open_book(book)
+  open_scene(tab, 1)
+  tab.press_in("Pays off", "down")
+  expect tab.texts(css("[role=option]")) == labels
+  tab.type("Pays off", "Untitled scene")
+  tab.press("tab")
+  tab.click("Done")
+  expect saved(tab) == book
+  expect warnings(tab)
+    == ["No other scene is titled “Untitled scene”, so no setup was added to “Ball”."]
+  paste(tab, ["Title|Words", "Ball|1200"])
+  expect tab.texts(css(".unmentioned li")) == labels
+}
+
+test "a title is linked on the way to Delete scene, even if the deletion is canceled" {
+  tab = open_book(plain_book())
+  open_scene(tab, 2)
+  tab.type("Pays off", "vows")
+  tab.click("Delete scene")
+  tab.click("Cancel")
+  tab.click("Done")
+  expect tab.count(css(".scene")) == 5
+  expect tab.texts(css("[data-scene='2'] .flag")) == ["Before its setup, “Vows”"]
+  tab.click("Undo")
+  expect saved(tab) == plain_book() and tab.is_disabled("Undo")
 }
 
 test "a scene that's deleted and taken back has the setup that was typed" {
