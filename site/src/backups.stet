@@ -13,14 +13,18 @@ pub fn download() {
   Files.download(File([json.encode(desk.book)], file_name(desk.book.name(), "json")))
 }
 
-// Returns false if the author would rather keep the book that she has.
+// Returns false if the author would rather keep the book that she has, or if this tab was behind.
+//
+// This doesn't share the loop in deleting.stet, which catches up after a yes so as to show a fresh
+// list of payoffs. There's no list here, so a save that this tab has missed is left to
+// `desk.change`, which then refuses the new book and says why.
 pub fn replace_with(book: Book) -> Bool {
   desk.catch_up()
   while desk.book != sample.book() and desk.book != Book.blank() {
     asked_about = copy desk.book
     if not await is_sure() { return false }
 
-    // Another tab may have changed the book while the question was open.
+    // If a change has reached this tab while the question was open, she's asked again.
     if desk.book == asked_about { break }
   }
 

@@ -3,6 +3,7 @@
 import browser
 import icons { Icon }
 import widgets/dialog
+import ../deleting
 import ../desk
 import ../editing
 import ../rules/scene { Lead, Scene, SceneId, Words }
@@ -71,7 +72,7 @@ action delete(id: SceneId) {
 
   document.element("button#delete-scene").focus()
   await next_draw()
-  editing.delete(id)
+  deleting.delete_scene(id)
 }
 
 view Heading(scene: Scene) {

@@ -1,9 +1,9 @@
 // The top of a column: its name, its totals, and what can be done to it.
 import icons { Icon }
 import widgets/menus { Menu, MenuItem }
+import ../deleting
 import ../desk
 import ../editing
-import ../emptying
 import ../rules/pacing { word_count }
 import ../rules/stage { Stage }
 import ../rules/wording { words_text }
@@ -74,7 +74,7 @@ view StageMenu(at: Size, stage: Stage) {
 view AsideMenu() {
   <Menu id="aside-menu" class="ghost icon small" aria-label="Options for Set aside">
     view label() { <Icon name={icons.ellipsis}/> }
-    <MenuItem disabled={desk.book.board.aside.is_empty()} on.click={emptying.empty_aside()}>
+    <MenuItem disabled={desk.book.board.aside.is_empty()} on.click={deleting.empty_aside()}>
       <Icon name={icons.trash_2}/>"Empty Set aside"
     </MenuItem>
   </Menu>
