@@ -1,27 +1,10 @@
-// Which scene is open in the editor or under the pointer, and what the editor's buttons do.
+// Which scene is open in the editor.
 import ./deleting
 import ./desk
 import ./lifting
-import ./rules/board { Place }
 import ./rules/scene { Lead, Scene, SceneId }
-import ./rules/stage_list { with_choice }
 
-// Where the open scene was before the first choice in its Stage list. That holds until another tab
-// changes the book.
-data Home { place: Place, outside_changes: Int }
-
-var open_id: SceneId? = none
-var pointed_id: SceneId? = none
-var home: Home? = none
-
-// The scene to pick out on the chart.
-pub live current_id: SceneId? = if lifting.lifted is some(lifted) {
-  lifted.scene.id
-} else if @open_id is some(id) {
-  id
-} else {
-  @pointed_id
-}
+pub var open_id: SceneId? = none
 
 pub live scene: Scene? = if @open_id is some(id) { desk.book.board.scene(id) } else { none }
 
@@ -35,12 +18,8 @@ task close_when_gone {
 
 // While a scene is lifted, a click on a card says where to put it.
 pub fn open(id: SceneId) {
-  if lifting.lifted is not none { return }
-  @open_id = id
-  @home = none
+  if lifting.lifted is none { @open_id = id }
 }
-
-pub fn point_at(id: SceneId?) { @pointed_id = id }
 
 pub fn close() {
   @open_id = none
@@ -52,14 +31,4 @@ pub fn add_scene(stage: Size?) {
   if not desk.change(it => it.board.add(Scene { id, viewpoint: Lead.first }, stage)) { return }
   open(id)
   Window.focus("scene-title")
-}
-
-pub fn choose_stage(id: SceneId, stage: Size?) {
-  place = match @home {
-    some(known) if known.outside_changes == desk.outside_changes => copy known.place
-    else => desk.book.board.find(id) else return
-  }
-
-  @home = Home { place, outside_changes: desk.outside_changes }
-  desk.change(it => it.board = with_choice(it.board, id, stage, place), field: "stage of {id}")
 }

@@ -3,6 +3,7 @@ import icons { Icon }
 import ../desk
 import ../editing
 import ../lifting
+import ../pointing
 import ../rules/scene { Lead, Scene, SceneId }
 import ../rules/wording { signed, words_text }
 
@@ -23,8 +24,8 @@ pub view Card(scene: Scene) {
     class="scene tone-{scene.viewpoint?.name else "other"}"
     data-scene={scene.id}
     on.click={editing.open(scene.id)}
-    on.pointerenter={editing.point_at(scene.id)}
-    on.pointerleave={editing.point_at(none)}
+    on.pointerenter={pointing.point_at(scene.id)}
+    on.pointerleave={pointing.point_at(none)}
   >
     <h3>
       if lifting.survey.number_of(scene.id) is some(number) {

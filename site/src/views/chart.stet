@@ -3,6 +3,7 @@
 import ../editing
 import ../lifting
 import ../plot { Scale }
+import ../pointing
 import ../rules/pacing { Lull, Stretch, word_count }
 import ../rules/scene { Lead, Scene }
 import ../rules/stage { position }
@@ -140,7 +141,7 @@ view Slices() {
     for at, scene in @survey.order {
       <Span
         class="slice"
-        class.current={editing.current_id == scene.id}
+        class.current={pointing.current_id == scene.id}
         role="presentation"
         after={@survey.words_before(at)}
         words={scene.words}

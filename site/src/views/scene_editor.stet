@@ -11,6 +11,7 @@ import ../rules/wording { signed }
 import ./chart { trust_after }
 import ./scene_links { CastField, SetupsField }
 import ./slider { Slider }
+import ./stage_field { StageField }
 
 pub view SceneEditor() {
   scene = editing.scene else return
@@ -102,20 +103,6 @@ view Heading(scene: Scene) {
       </button>
     }
   </header>
-}
-
-view StageField(scene: Scene) {
-  live stage = desk.book.board.find(scene.id)?.stage
-
-  <label>
-    "Stage"
-    <select value={@stage} on.change={editing.choose_stage(scene.id, value)}>
-      for at, choice in desk.book.board.stages key at {
-        <option value="{at}">{choice.heading()}</option>
-      }
-      <option value="">"Set aside"</option>
-    </select>
-  </label>
 }
 
 // The field has a var of its own, which goes back to the old count while the text isn't a number.
