@@ -1,7 +1,7 @@
 // All that's saved about a novel.
 import json { Json }
 import ./board { Board }
-import ./scene { Lead, Words, one_line }
+import ./scene { Lead, Scene, Words, one_line }
 import ./stage { Stage }
 
 pub type OpeningTrust = Int where -10 <= it <= 10, "must be from -10 to 10"
@@ -36,6 +36,11 @@ pub fn Book.person(self, lead: Lead) -> edit Person {
 
 pub fn Book.name_of(self, lead: Lead) -> Text {
   one_line(@person(lead).name, if lead == :first { "Lead A" } else { "Lead B" })
+}
+
+// Who appears in a scene: the leads who are present, and then the others, as they were typed.
+pub fn Book.cast_of(self, scene: Scene) -> List<Text> {
+  Lead.all.filter(lead => scene.has(lead)).map(lead => @name_of(lead)) + scene.others
 }
 
 // What's saved, or downloaded as a backup, reads back as the same book.

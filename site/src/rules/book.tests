@@ -1,5 +1,4 @@
 import ./helpers { board_of }
-import ./scene { Scene }
 
 test "a book reads back from its JSON" {
   book = Book { title: "Salt", board: board_of([[2, 1], []], aside: [3]) }

@@ -1,10 +1,9 @@
 // The outline that's exported, as Markdown.
 import ./book { Book }
-import ./pacing { word_count }
 import ./prose { escaped, quoted }
 import ./scene { Lead, Scene, one_line }
 import ./stage { Stage, as_read, position, reading_order }
-import ./wording { signed, words_text }
+import ./wording { signed, tally, words_text }
 
 pub data Entry { number: Int, scene: Scene }
 pub data Section { heading: Text, entries: List<Entry> }
@@ -36,9 +35,8 @@ fn entries(stages: [Stage], at: Size) -> List<Entry> {
 }
 
 pub fn summary(book: Book) -> Text {
-  order = reading_order(book.board.stages)
   couple = "{book.name_of(:first)} and {book.name_of(:second)}"
-  "{couple} · {order.size.with_noun("scene", "scenes")} · {words_text(word_count(order))}"
+  "{couple} · {tally(reading_order(book.board.stages))}"
 }
 
 // What the outline says below a scene's title, a line for each fact.
@@ -48,8 +46,7 @@ pub fn details(book: Book, entry: Entry) -> List<Text> {
 
   scene = entry.scene
   teller = if scene.viewpoint is some(lead) { "{book.name_of(lead)}’s" } else { "another" }
-  cast = Lead.all.filter(lead => scene.has(lead)).map(lead => book.name_of(lead))
-    + scene.others.map(name => one_line(name, "someone"))
+  cast = book.cast_of(scene).map(name => one_line(name, "someone"))
   shifts = Lead.all.map(lead => "{book.name_of(lead)} {signed(scene.part(lead).shift)}")
 
   var lines: List<Text> = ["{words_text(scene.words)}, from {teller} viewpoint"]

@@ -110,6 +110,13 @@ test "each of a scene's setups is named in reading order, with a warning on the 
   ]
 }
 
+test "the outline lists who appears on one line, and calls a blank name someone" {
+  var book = Book { board: board_of([[1]]) }
+  book.board.change_scene(1, scene => scene.others = [" Aunt\n Vi", " "])
+  expect details(book, sections(book.board.stages)[0].entries[0])[1]
+    == "With Lead A, Lead B, Aunt Vi, someone"
+}
+
 test "a lead's name that starts like Markdown stays a name" {
   (name, written) =
     each(("## Nora", `\#\# Nora`), ("```", "\\`\\`\\`"), ("~~~", `\~\~\~`), ("<!--", `\<!--`))

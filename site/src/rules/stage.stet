@@ -1,5 +1,5 @@
 // The columns of the board, and the order in which their scenes are read.
-import ./scene { Scene, one_line }
+import ./scene { Scene, SceneId, one_line }
 
 pub data Stage { name: Text, scenes: List<Scene> = [] }
 
@@ -14,6 +14,16 @@ pub fn reading_order(stages: [Stage]) -> List<Scene> {
   var order = List<Scene>()
   for stage in stages { order.extend(stage.scenes) }
   order
+}
+
+// Scenes are numbered from 1, and one that's set aside has no number.
+pub fn number_in(order: [Scene], id: SceneId) -> Int? {
+  claim match result {
+    some(number) => 1 <= number <= order.size and order[number - 1].id == id
+    none => every scene in order { scene.id != id }
+  }
+
+  (try order.find_where(scene => scene.id == id)) + 1
 }
 
 // How many scenes are read before this row of this stage.

@@ -6,7 +6,7 @@ import ./pacing {
 import ./scene { Lead, Scene, SceneId, differ_only_in_links }
 import ./setups { Flag, are_the_early_payoffs, early_payoffs }
 import ./shares { Viewpoints, are_the_viewpoints, same_shares, viewpoints, words_with }
-import ./stage { as_read, read_earlier, reading_order }
+import ./stage { as_read, number_in, read_earlier, reading_order }
 
 pub data Survey {
   order: List<Scene>,
@@ -137,15 +137,7 @@ pub proof fn figures_are_the_leads_own(book: Book, lead: Lead, at: Size) {
   }
 }
 
-// Scenes are numbered from 1, and one that's set aside has no number.
-pub fn Survey.number_of(self, id: SceneId) -> Int? {
-  claim match result {
-    some(number) => 1 <= number <= @order.size and @order[number - 1].id == id
-    none => every scene in @order { scene.id != id }
-  }
-
-  (try @order.find_where(scene => scene.id == id)) + 1
-}
+pub fn Survey.number_of(self, id: SceneId) -> Int? { number_in(@order, id) }
 
 // The stretches of both kinds, in the order in which they begin.
 pub fn Survey.stretches(self) -> List<Stretch> {

@@ -3,11 +3,10 @@ import fields
 import extra/data_table
 import ../rules/book { Book }
 import ../rules/headings { Heading }
-import ../rules/pacing { word_count }
 import ../rules/preview { Change, Preview }
 import ../rules/scene { Lead, Scene, SceneId }
-import ../rules/stage { position, reading_order }
-import ../rules/wording { signed, words_text }
+import ../rules/stage { reading_order }
+import ../rules/wording { numbered, signed, tally }
 
 const scene_fields: List<Heading> = [
   :words, :viewpoint, :appears, :first_trust, :second_trust, :pays_off, :notes,
@@ -15,10 +14,11 @@ const scene_fields: List<Heading> = [
 
 pub view PreviewDetails(preview: Preview) {
   live book = preview.after
+  live order = reading_order(@book.board.stages)
 
   <dl class="totals">
-    <div><dt>"Before "</dt><dd>{tally(preview.before)}</dd></div>
-    <div><dt>"After "</dt><dd>{tally(@book)}</dd></div>
+    <div><dt>"Before "</dt><dd>{tally(reading_order(preview.before.board.stages))}</dd></div>
+    <div><dt>"After "</dt><dd>{tally(@order)}</dd></div>
   </dl>
   <Lines class="new-flags" title="New flags" lines={flag_lines(preview)}/>
   <Lines class="remarks" title="Worth checking" lines={remarks(preview)}/>
@@ -31,18 +31,18 @@ pub view PreviewDetails(preview: Preview) {
     class="new-scenes"
     title="New scenes"
     headings={["Scene", "Where it goes"] + scene_fields.map(it => it.label(@book))}
-    rows={preview.new_scenes().map(scene => new_scene_row(@book, scene))}
+    rows={preview.new_scenes().map(scene => new_scene_row(@book, @order, scene))}
   />
   <Grid
     class="changes"
     title="Changes"
     headings={["Scene", "Field", "Old", "New"]}
-    rows={preview.changes().map(change => change_row(preview, change))}
+    rows={preview.changes().map(change => change_row(preview, @order, change))}
   />
   <Lines
     class="unmentioned"
     title="Not mentioned, and left as they are"
-    lines={preview.unmentioned().map(scene => numbered(@book, scene))}
+    lines={preview.unmentioned().map(scene => numbered(scene, @order))}
   />
 }
 
@@ -82,11 +82,6 @@ view Grid(title: Str, headings: List<Text>, rows: List<GridRow>, ...section) {
   </section>
 }
 
-fn tally(book: Book) -> Text {
-  order = reading_order(book.board.stages)
-  "{order.size.with_noun("scene", "scenes")} · {words_text(word_count(order))}"
-}
-
 fn flag_lines(preview: Preview) -> List<Text> {
   book = preview.after
   early = preview.new_early_payoffs().map(flag => {
@@ -114,16 +109,16 @@ fn stage_line(book: Book, at: Size) -> Text {
   "“{stages[at].heading()}” will be stage {at + 1}{neighbor}."
 }
 
-fn new_scene_row(book: Book, scene: Scene) -> GridRow {
-  cells = [Heading.title, Heading.stage].map(it => field_text(book, scene, it))
+fn new_scene_row(book: Book, order: [Scene], scene: Scene) -> GridRow {
+  cells = [numbered(scene, order), field_text(book, scene, :stage)]
   GridRow { id: "{scene.id}", cells: cells + scene_fields.map(it => field_text(book, scene, it)) }
 }
 
-fn change_row(preview: Preview, change: Change) -> GridRow {
+fn change_row(preview: Preview, order: [Scene], change: Change) -> GridRow {
   GridRow {
     id: "{change.after.id} {change.heading.name}",
     cells: [
-      numbered(preview.after, change.after),
+      numbered(change.after, order),
       change.heading.label(preview.after),
       field_text(preview.before, change.before, change.heading),
       field_text(preview.after, change.after, change.heading),
@@ -133,7 +128,7 @@ fn change_row(preview: Preview, change: Change) -> GridRow {
 
 fn field_text(book: Book, scene: Scene, heading: Heading) -> Text {
   text: Text = match heading {
-    :title => numbered(book, scene)
+    :title => scene.name()
     :stage => whereabouts(book, scene)
     :words => scene.words.with_commas()
     :viewpoint => if scene.viewpoint is some(lead) { book.name_of(lead) } else { "Someone else" }
@@ -149,7 +144,7 @@ fn field_text(book: Book, scene: Scene, heading: Heading) -> Text {
 
 // Other people's names can read just like a lead's, so an absence is said outright.
 fn cast_text(book: Book, scene: Scene) -> Text {
-  present = Lead.all.filter(lead => scene.has(lead)).map(lead => book.name_of(lead)) + scene.others
+  present = book.cast_of(scene)
   absent = Lead.all.filter(lead => not scene.has(lead)).map(lead => book.name_of(lead))
   names = if present.is_empty() { "Nobody" } else { present.join(", ") }
   if absent.is_empty() { return names }
@@ -158,14 +153,6 @@ fn cast_text(book: Book, scene: Scene) -> Text {
 
 fn name_of(book: Book, id: SceneId) -> Text {
   book.board.scene(id)?.name() else panic("a flag's scenes are on its board")
-}
-
-fn numbered(book: Book, scene: Scene) -> Text {
-  place = book.board.find(scene.id) else panic("the scene is from this book")
-  match place.stage {
-    some(at) => "{position(book.board.stages, at, place.row) + 1}. {scene.name()}"
-    none => "{scene.name()} (set aside)"
-  }
 }
 
 fn whereabouts(book: Book, scene: Scene) -> Text {

@@ -4,10 +4,11 @@ import text_search
 import widgets/combobox { MultiSelect, Option }
 import widgets/toasts
 import ../desk
+import ../typing
 import ../rules/names { key_of }
 import ../rules/scene { Scene }
 import ../rules/typed_setup { others_titled }
-import ../typing
+import ../rules/wording { numbered }
 import ./card { Flags }
 
 // Anyone who appears in another scene is offered, so that each name is spelled one way.
@@ -102,12 +103,7 @@ fn leaves_the_field(focusout: EventHandle) -> Bool {
 fn person_option(name: Str) -> Option { Option { value: name, label: name } }
 
 fn scene_option(scene: Scene) -> Option {
-  label = match desk.survey.number_of(scene.id) {
-    some(number) => "{number}. {scene.name()}"
-    none => "{scene.name()} (set aside)"
-  }
-
-  Option { value: "{scene.id}", label }
+  Option { value: "{scene.id}", label: numbered(scene, desk.survey.order) }
 }
 
 fn matching(options: [Option], search: Str) -> List<Option> {

@@ -4,9 +4,8 @@ import widgets/menus { Menu, MenuItem }
 import ../deleting
 import ../desk
 import ../editing
-import ../rules/pacing { word_count }
 import ../rules/stage { Stage }
-import ../rules/wording { words_text }
+import ../rules/wording { tally }
 import ./balance { ViewpointBar }
 
 pub view StageHeader(at: Size, stage: Stage) {
@@ -22,9 +21,7 @@ pub view StageHeader(at: Size, stage: Stage) {
       <AddScene stage={at} label="Add a scene to {stage.heading()}"/>
       <StageMenu at={at} stage={stage}/>
     </div>
-    <p class="tally">
-      "{stage.scenes.size.with_noun("scene", "scenes")} · {words_text(word_count(stage.scenes))}"
-    </p>
+    <p class="tally">{tally(stage.scenes)}</p>
     <ViewpointBar scenes={stage.scenes}/>
   </header>
 }
