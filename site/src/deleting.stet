@@ -15,7 +15,7 @@ pub action delete_scene(id: SceneId) {
   skip if running
 
   named = (await agreed_payoffs(:open_scene(id))) else return
-  name = desk.name_of(id)
+  name = desk.book.scene_name(id)
   if not desk.change(it => it.board.delete(id, named)) or editing.scene is not none { return }
   editing.close()
   desk.offer_undo("Deleted “{name}”.")

@@ -125,8 +125,6 @@ pub action offer_undo(news: Text) {
   if await toasts.show_with_button(news, "Take it back") { step_back() }
 }
 
-pub fn name_of(id: SceneId) -> Text { @book.board.scene(id)?.name() else "" }
-
 // Each saved text that couldn't be read. The slot keeps a copy of any that it saves over.
 pub fn unreadable_texts() -> List<Text> {
   var keys = Storage.keys(:unsent).filter(key => key.starts_with("{storage_key}.unread")).sorted()

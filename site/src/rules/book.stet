@@ -1,7 +1,8 @@
 // All that's saved about a novel.
 import json { Json }
 import ./board { Board }
-import ./scene { Lead, Scene, Words, one_line }
+import ./names { one_line }
+import ./scene { Lead, Scene, SceneId, Words }
 import ./stage { Stage }
 
 pub type OpeningTrust = Int where -10 <= it <= 10, "must be from -10 to 10"
@@ -34,13 +35,16 @@ pub fn Book.person(self, lead: Lead) -> edit Person {
   }
 }
 
-pub fn Book.name_of(self, lead: Lead) -> Text {
+pub fn Book.lead_name(self, lead: Lead) -> Text {
   one_line(@person(lead).name, if lead == :first { "Lead A" } else { "Lead B" })
 }
 
+// It's empty if the scene has gone.
+pub fn Book.scene_name(self, id: SceneId) -> Text { @board.scene(id)?.name() else "" }
+
 // Who appears in a scene: the leads who are present, and then the others, as they were typed.
 pub fn Book.cast_of(self, scene: Scene) -> List<Text> {
-  Lead.all.filter(lead => scene.has(lead)).map(lead => @name_of(lead)) + scene.others
+  Lead.all.filter(lead => scene.has(lead)).map(lead => @lead_name(lead)) + scene.others
 }
 
 // What's saved, or downloaded as a backup, reads back as the same book.

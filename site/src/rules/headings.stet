@@ -20,8 +20,8 @@ pub fn Heading.label(self, book: Book) -> Text {
     :words => "Words"
     :viewpoint => "Viewpoint"
     :appears => "Appears"
-    :first_trust => "{book.name_of(:first)} trust"
-    :second_trust => "{book.name_of(:second)} trust"
+    :first_trust => "{book.lead_name(:first)} trust"
+    :second_trust => "{book.lead_name(:second)} trust"
     :pays_off => "Pays off"
     :notes => "Notes"
   }

@@ -1,7 +1,8 @@
 // The outline that's exported, as Markdown.
 import ./book { Book }
+import ./names { one_line }
 import ./prose { escaped, quoted }
-import ./scene { Lead, Scene, one_line }
+import ./scene { Lead, Scene }
 import ./stage { Stage, as_read, position, reading_order }
 import ./wording { signed, tally, words_text }
 
@@ -35,7 +36,7 @@ fn entries(stages: [Stage], at: Size) -> List<Entry> {
 }
 
 pub fn summary(book: Book) -> Text {
-  couple = "{book.name_of(:first)} and {book.name_of(:second)}"
+  couple = "{book.lead_name(:first)} and {book.lead_name(:second)}"
   "{couple} · {tally(reading_order(book.board.stages))}"
 }
 
@@ -45,9 +46,9 @@ pub fn details(book: Book, entry: Entry) -> List<Text> {
   claim warns_of_aside(result, book.board.aside, entry)
 
   scene = entry.scene
-  teller = if scene.viewpoint is some(lead) { "{book.name_of(lead)}’s" } else { "another" }
+  teller = if scene.viewpoint is some(lead) { "{book.lead_name(lead)}’s" } else { "another" }
   cast = book.cast_of(scene).map(name => one_line(name, "someone"))
-  shifts = Lead.all.map(lead => "{book.name_of(lead)} {signed(scene.part(lead).shift)}")
+  shifts = Lead.all.map(lead => "{book.lead_name(lead)} {signed(scene.part(lead).shift)}")
 
   var lines: List<Text> = ["{words_text(scene.words)}, from {teller} viewpoint"]
   if not cast.is_empty() { lines.push("With {cast.join(", ")}") }

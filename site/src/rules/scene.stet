@@ -1,5 +1,6 @@
 // One scene card, and what it says about the two leads.
 import json { Json }
+import ./names { one_line }
 
 pub type SceneId = Int
 pub type Words = Int where 0 <= it <= 1_000_000, "must be from 0 to 1,000,000"
@@ -47,10 +48,3 @@ pub spec fn differ_only_in_links(scenes: [Scene], others: [Scene]) -> Bool {
 
 // What to call the scene, on one line, even before it has a title.
 pub fn Scene.name(self) -> Text { one_line(@title, "Untitled scene") }
-
-pub fn one_line(text: Str, if_blank: Str) -> Text {
-  if text.is_blank() { if_blank } else { text.words().list().join(" ") }
-}
-
-expect one_line(" The\nlast  ferry ", "Untitled") == "The last ferry"
-expect one_line(" \n", "Untitled") == "Untitled"

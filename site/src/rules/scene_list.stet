@@ -168,7 +168,7 @@ fn Reader.shift(edit self, cell: Str, heading: Heading) -> Shift? {
 }
 
 fn Reader.lead_named(edit self, name: Str, heading: Heading) -> Lead? {
-  leads = Lead.all.filter(lead => key_of(@book.name_of(lead)) == key_of(name))
+  leads = Lead.all.filter(lead => key_of(@book.lead_name(lead)) == key_of(name))
   if leads.size > 1 {
     @refuse("“{name}”, under {heading.label(@book)}, matches both leads.")
   }

@@ -1,5 +1,6 @@
 // The columns of the board, and the order in which their scenes are read.
-import ./scene { Scene, SceneId, one_line }
+import ./names { one_line }
+import ./scene { Scene, SceneId }
 
 pub data Stage { name: Text, scenes: List<Scene> = [] }
 

@@ -16,7 +16,7 @@ pub view Balance() {
       for lead in Lead.all {
         <Share
           class="tone-{lead.name}"
-          name={@book.name_of(lead)}
+          name={@book.lead_name(lead)}
           words={@survey.viewpoints.of(lead)}
         />
       }
@@ -27,7 +27,7 @@ pub view Balance() {
       for lead in Lead.all {
         <Share
           class="tone-{lead.name}"
-          name={@book.name_of(lead)}
+          name={@book.lead_name(lead)}
           words={words_with(@survey.order, [lead])}
         />
       }
@@ -50,7 +50,7 @@ pub view ViewpointBar(scenes: [Scene]) {
   live told = viewpoints(scenes)
   live shares =
     [@told.first, @told.second, @told.others].map(words => percent(words, word_count(scenes)))
-  live label = "Viewpoint: {@book.name_of(:first)} {@shares[0]}%, {@book.name_of(:second)} {@shares[1]}%, others {@shares[2]}%"
+  live label = "Viewpoint: {@book.lead_name(:first)} {@shares[0]}%, {@book.lead_name(:second)} {@shares[1]}%, others {@shares[2]}%"
 
   <div class="split-bar" role="img" tabindex="0" aria-label={@label} data-tip={@label}>
     <i class="tone-first" style.width="{@shares[0]}%"></i>

@@ -5,10 +5,10 @@ import widgets/dialog
 import ../backups
 import ../commands
 import ../desk
+import ../sample
 import ../rules/book { Book }
 import ../rules/scene { Lead }
 import ../rules/wording { signed, words_text }
-import ../sample
 import ./slider { Slider }
 
 pub view BookSheet(on.close) {
@@ -62,7 +62,7 @@ view LeadFields(lead: Lead) {
       />
     </label>
     <Slider
-      aria-label="{desk.book.name_of(lead)}’s opening trust"
+      aria-label="{desk.book.lead_name(lead)}’s opening trust"
       min="-10"
       max="10"
       current={@person.opening_trust}

@@ -15,7 +15,7 @@ pub fn show_card(id: SceneId) {
 
 pub view Card(scene: Scene) {
   live teller = if scene.viewpoint is some(lead) {
-    "{desk.book.name_of(lead)}’s view"
+    "{desk.book.lead_name(lead)}’s view"
   } else {
     "Other view"
   }
@@ -73,7 +73,7 @@ view PartChip(scene: Scene, lead: Lead) {
   live shift = scene.part(lead).shift
 
   <span class="part tone-{lead.name}" class.absent={not scene.has(lead)}>
-    <span class="who">{desk.book.name_of(lead)}</span>
+    <span class="who">{desk.book.lead_name(lead)}</span>
     if not scene.has(lead) { <span class="sr-only">" (absent)"</span> }
     if @shift != 0 { <b>" {signed(@shift)}"</b> }
   </span>
@@ -82,11 +82,13 @@ view PartChip(scene: Scene, lead: Lead) {
 // These follow the saved book, since a card that grew or shrank would move the gap that's aimed at.
 pub view Flags(scene: Scene) {
   for flag in desk.survey.early_payoffs.filter(it => it.payoff == scene.id) key flag.setup {
-    <p class="flag"><Icon name={icons.flag}/>"Before its setup, “{desk.name_of(flag.setup)}”"</p>
+    <p class="flag">
+      <Icon name={icons.flag}/>"Before its setup, “{desk.book.scene_name(flag.setup)}”"
+    </p>
   }
   for flag in desk.stranded.filter(it => it.payoff == scene.id) key flag.setup {
     <p class="flag">
-      <Icon name={icons.flag}/>"Its setup, “{desk.name_of(flag.setup)}”, is set aside"
+      <Icon name={icons.flag}/>"Its setup, “{desk.book.scene_name(flag.setup)}”, is set aside"
     </p>
   }
 }

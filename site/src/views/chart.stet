@@ -48,7 +48,7 @@ view Legend() {
       points = @survey.arc_of(lead)
       <li class="tone-{lead.name}">
         <i class="line"></i>
-        "{@book.name_of(lead)} {signed(points[0].trust)} to {signed(points[points.size - 1].trust)}"
+        "{@book.lead_name(lead)} {signed(points[0].trust)} to {signed(points[points.size - 1].trust)}"
       </li>
     }
     for lull in Lull.all {
@@ -121,7 +121,7 @@ view Arcs() {
 
 // A strip that's solid where the lead has the viewpoint, and pale where they only appear.
 view Lane(lead: Lead) {
-  <span class="lane-name tone-{lead.name}">{@book.name_of(lead)}</span>
+  <span class="lane-name tone-{lead.name}">{@book.lead_name(lead)}</span>
   <div class="lane tone-{lead.name}">
     for at, scene in @survey.order {
       if scene.has(lead) {
@@ -155,6 +155,6 @@ view Slices() {
 // Where both leads stand at the end of the scene that has this number.
 pub fn trust_after(number: Int) -> Text {
   Lead.all
-    .map(lead => "{@book.name_of(lead)} at {signed(@survey.arc_of(lead)[number].trust)}")
+    .map(lead => "{@book.lead_name(lead)} at {signed(@survey.arc_of(lead)[number].trust)}")
     .join(" and ")
 }

@@ -24,12 +24,12 @@ pub view Findings() {
     <ul>
       for flag in @survey.early_payoffs key (flag.payoff, flag.setup) {
         <Finding class="unready" scene={flag.payoff} headline="Payoff before its setup">
-          "“{desk.name_of(flag.payoff)}” needs “{desk.name_of(flag.setup)}” first."
+          "“{desk.book.scene_name(flag.payoff)}” needs “{desk.book.scene_name(flag.setup)}” first."
         </Finding>
       }
       for flag in lifting.stranded key (flag.payoff, flag.setup) {
         <Finding class="unready" scene={flag.payoff} headline="Setup is set aside">
-          "“{desk.name_of(flag.payoff)}” needs “{desk.name_of(flag.setup)}”."
+          "“{desk.book.scene_name(flag.payoff)}” needs “{desk.book.scene_name(flag.setup)}”."
         </Finding>
       }
       for stretch in @survey.stretches() key (stretch.lull, stretch.from) {

@@ -129,8 +129,8 @@ view Guide() {
     <p>"A blank cell changes nothing. For example:"</p>
     <pre>
       "Title\tStage\tWords\tViewpoint\n"
-      "The ball\tMeeting\t1,200\t{desk.book.name_of(:first)}\n"
-      "A letter\t\t800\t{desk.book.name_of(:second)}"
+      "The ball\tMeeting\t1,200\t{desk.book.lead_name(:first)}\n"
+      "A letter\t\t800\t{desk.book.lead_name(:second)}"
     </pre>
   </aside>
 }

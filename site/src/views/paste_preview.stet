@@ -4,7 +4,7 @@ import extra/data_table
 import ../rules/book { Book }
 import ../rules/headings { Heading }
 import ../rules/preview { Change, Preview }
-import ../rules/scene { Lead, Scene, SceneId }
+import ../rules/scene { Lead, Scene }
 import ../rules/stage { reading_order }
 import ../rules/wording { numbered, signed, tally }
 
@@ -85,11 +85,13 @@ view Grid(title: Str, headings: List<Text>, rows: List<GridRow>, ...section) {
 fn flag_lines(preview: Preview) -> List<Text> {
   book = preview.after
   early = preview.new_early_payoffs().map(flag => {
-    "“{name_of(book, flag.payoff)}” will come before its setup, “{name_of(book, flag.setup)}”."
+    (payoff, setup) = (book.scene_name(flag.payoff), book.scene_name(flag.setup))
+    "“{payoff}” will come before its setup, “{setup}”."
   })
 
   early + preview.new_stranded_payoffs().map(flag => {
-    "“{name_of(book, flag.payoff)}” will pay off “{name_of(book, flag.setup)}”, which is set aside."
+    (payoff, setup) = (book.scene_name(flag.payoff), book.scene_name(flag.setup))
+    "“{payoff}” will pay off “{setup}”, which is set aside."
   })
 }
 
@@ -131,7 +133,7 @@ fn field_text(book: Book, scene: Scene, heading: Heading) -> Text {
     :title => scene.name()
     :stage => whereabouts(book, scene)
     :words => scene.words.with_commas()
-    :viewpoint => if scene.viewpoint is some(lead) { book.name_of(lead) } else { "Someone else" }
+    :viewpoint => if scene.viewpoint is some(lead) { book.lead_name(lead) } else { "Someone else" }
     :appears => cast_text(book, scene)
     :first_trust => signed(scene.first.shift)
     :second_trust => signed(scene.second.shift)
@@ -145,14 +147,10 @@ fn field_text(book: Book, scene: Scene, heading: Heading) -> Text {
 // Other people's names can read just like a lead's, so an absence is said outright.
 fn cast_text(book: Book, scene: Scene) -> Text {
   present = book.cast_of(scene)
-  absent = Lead.all.filter(lead => not scene.has(lead)).map(lead => book.name_of(lead))
+  absent = Lead.all.filter(lead => not scene.has(lead)).map(lead => book.lead_name(lead))
   names = if present.is_empty() { "Nobody" } else { present.join(", ") }
   if absent.is_empty() { return names }
   "{names} ({absent.join(" and ")} {if absent.size == 1 { "is" } else { "are" }} absent)"
-}
-
-fn name_of(book: Book, id: SceneId) -> Text {
-  book.board.scene(id)?.name() else panic("a flag's scenes are on its board")
 }
 
 fn whereabouts(book: Book, scene: Scene) -> Text {

@@ -137,7 +137,7 @@ view ViewpointField(scene: Scene) {
           aria-pressed={scene.viewpoint == choice}
           on.click={desk.change_scene(scene.id, it => it.viewpoint = choice)}
         >
-          if choice is some(lead) { {desk.book.name_of(lead)} } else { "Someone else" }
+          if choice is some(lead) { {desk.book.lead_name(lead)} } else { "Someone else" }
         </button>
       }
     </div>
@@ -145,7 +145,7 @@ view ViewpointField(scene: Scene) {
 }
 
 view PartFields(scene: Scene, lead: Lead) {
-  live name = desk.book.name_of(lead)
+  live name = desk.book.lead_name(lead)
 
   <div class="lead-fields tone-{lead.name}">
     <label>
