@@ -8,8 +8,15 @@ import ./rules/scene { SceneId }
 import ./rules/setups { stranded_payoffs }
 import ./rules/survey { Survey }
 
-// The last list is of the scenes that are set aside.
-live lists = desk.book.board.stages.map(stage => stage.scenes) + [desk.book.board.aside]
+// extra/sortable knows a column by its list's number. Set aside's comes after the stages'.
+live aside_list = desk.book.board.stages.size
+live lists = List.filled_by(@aside_list + 1, list => copy desk.book.board.column(stage_of(list)))
+
+pub fn list_of(stage: Size?) -> Size { stage else @aside_list }
+
+fn stage_of(list: Size) -> Size? {
+  if list < @aside_list { list } else { none }
+}
 
 pub live drag =
   sortable.board(@lists, scene => scene.id, scene => scene.name(), on.move: put_down(value))
@@ -29,25 +36,9 @@ pub live book = if @lifted_id is some(id) and @target is some(place) {
 pub live survey = Survey.of(@book)
 pub live stranded = stranded_payoffs(@survey.order, @book.board.aside)
 
-fn place_of(gap: sortable.Place) -> Place {
-  Place { stage: if gap.list + 1 < @lists.size { gap.list } else { none }, row: gap.index }
-}
+fn place_of(gap: sortable.Place) -> Place { Place { stage: stage_of(gap.list), row: gap.index } }
 
 fn put_down(move: sortable.Move<SceneId>) {
   place = place_of(move.to)
   desk.change(it => it.board.move(move.id, place))
-}
-
-// Puts the lifted scene down here. extra/sortable has no call for that, so this presses whatever it
-// takes to mean that place, and it then makes the move and announces it as it would any other.
-pub fn land_at(place: Place) {
-  id = @lifted_id else return
-  list = place.stage else (@lists.size - 1)
-  match @lists[list].get(place.row) {
-    // The scene is there already, and a press outside the lists lets it go.
-    some(scene) if scene.id == id => Window.click_match(".board", 0)
-    // A press on a card gives the scene that card's row, and one on a list gives it the foot.
-    some(scene) => Window.click_match("li:has(> [data-scene='{scene.id}'])", 0)
-    none => Window.click_match(".cards", list)
-  }
 }

@@ -13,6 +13,15 @@ pub type Fit =
   | too_late   // One of its payoffs would come before it.
   | torn       // Both would, since a payoff of its comes before a setup of its.
 
+pub fn Fit.label(self) -> Text {
+  match self {
+    :fits => "Fits here"
+    :too_early => "Before its setup"
+    :too_late => "After its payoff"
+    :torn => "Too early and too late"
+  }
+}
+
 // How a scene would fit with `at` of the other scenes before it.
 pub fn fit(scene: Scene, others: [Scene], at: Size) -> Fit {
   require at <= others.size

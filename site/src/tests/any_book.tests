@@ -75,7 +75,7 @@ test "every gap on the board says what the model does of a lifted scene" {
     gaps += marks.size
   }
 
-  expect tab.count(css(".gap")) == gaps
+  expect tab.count(css(".gap[data-fit]")) == gaps
 }
 
 test "a carried scene is judged and counted where it's shown, and is saved just there" {

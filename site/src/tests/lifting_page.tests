@@ -98,7 +98,7 @@ test "a setup that's set aside rules out no gap, and its payoff is flagged where
   book.board.change_scene(1, ball => ball.setups = [6])
   tab = open_book(book)
   carry(tab, "Ball", ["right", "right"])
-  expect tab.count(css(".gap")) == 7 and tab.count(css(".gap[data-fit='fits']")) == 7
+  expect tab.count(css(".gap[data-fit]")) == 7 and tab.count(css(".gap[data-fit='fits']")) == 7
   expect tab.texts(css(".verdict")) == ["Fits here"]
   tab.press("enter")
   expect titles(tab, "Reunion").has("Ball")

@@ -1,16 +1,15 @@
 // The board: a column for each stage, and one for what's set aside.
-import extra/sortable
-import ../desk
 import ../editing
 import ../lifting
 import ./card { Card }
-import ./landing_marks { Advice, CardMarks, EmptyStageMark, listen_to_spaces }
+import ./gaps { CardList, listen_to_gaps }
+import ./landing_marks { Advice, CardMarks, EmptyStageMark }
 import ./stage_header { AsideHeader, StageHeader, add_stage }
 
 pub view Columns() {
   live board = lifting.book.board
 
-  <section class="board" aria-label="Scene board" on.mount={listen_to_spaces()}>
+  <section class="board" aria-label="Scene board" on.mount={listen_to_gaps()}>
     for at, stage in @board.stages key at {
       <section class="stage" aria-label={stage.heading()}>
         <StageHeader at={at} stage={stage}/>
@@ -38,12 +37,10 @@ pub view Columns() {
 }
 
 view Cards(stage: Size?, label: Str) {
-  live index = stage else desk.book.board.stages.size
-
-  <sortable.Column board={lifting.drag} index={@index} label={label} class="cards">
+  <CardList stage={stage} label={label} class="cards">
     view row(scene) {
       <Card scene={scene}/>
       <CardMarks scene={scene} stage={stage}/>
     }
-  </sortable.Column>
+  </CardList>
 }

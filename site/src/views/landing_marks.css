@@ -1,28 +1,9 @@
-/* None of these takes up room, or the cards would shift as a scene is lifted. A space fills all
-   that's between two cards, from their 1px borders out to the column's sides. */
-.space {
-  position: absolute;
-  inset: auto calc(-0.35rem - 1px) calc(100% + 1px);
-  height: var(--card-gap);
-  cursor: pointer;
-}
-
-.gap::after {
-  content: "";
-  position: absolute;
-  inset: auto 0.9rem 2.5px;
-  box-sizing: border-box;
-  height: 3px;
-  border-radius: 2px;
-}
-
-.gap[data-fit="fits"]::after { background: var(--success-mark); opacity: 0.75; }
-.gap:not([data-fit="fits"])::after { border-bottom: 2px dotted var(--destructive); opacity: 0.55; }
+/* None of these takes up room, or the cards would shift as a scene is lifted. */
 .below { position: absolute; inset: calc(100% + var(--card-gap) + 2px) 0 auto; }
 .alone { position: relative; z-index: 1; margin: 0 calc(0.35rem + 1px); translate: 0 8px; }
 
 /* The cards that lie beyond a setup or a payoff fade back. */
-:global(.scene:has(~ .gap:not([data-fit="fits"])):not(:has(~ .limit))) { opacity: 0.4; }
+:global(.scene:has(~ .gap[data-fit]:not([data-fit="fits"])):not(:has(~ .limit))) { opacity: 0.4; }
 
 .tag {
   position: absolute;

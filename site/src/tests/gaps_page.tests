@@ -1,5 +1,5 @@
-// Pressing a card's handle and then a line. Each press is at a place on the screen, whatever
-// element is there.
+// Pressing a card's handle and then a gap, most of which are drawn with a line. Each press is at a
+// place on the screen, whatever element is there.
 import random
 import test_tabs { BrowserTab, css, open_tab, wait }
 import ../rules/board { Board }
@@ -44,7 +44,7 @@ fn press_at(tab: BrowserTab, pointer: Pointer, x: F64, y: F64) {
 
 // Presses one of a stage's lines, which are counted from the top.
 fn press_line(tab: BrowserTab, pointer: Pointer, stage: Str, line: Size) {
-  box = tab.bounding_boxes(css(".stage[aria-label='{stage}'] .gap"))[line]
+  box = tab.bounding_boxes(css(".stage[aria-label='{stage}'] .gap[data-fit]"))[line]
   press_at(tab, pointer, box.x + box.width / 2.0, box.y + box.height / 2.0)
 }
 
@@ -133,9 +133,9 @@ test "in a book with no stages, Set aside is rearranged, and keeps its order whe
   expect titles(tab, "Set aside") == ["Gale", "Dream"]
 }
 
-// The top and bottom of the space that has this many cards above it. At either end of a column,
+// The top and bottom of the gap that has this many cards above it. At either end of a column,
 // that's just the line.
-fn space_at(cards: [ShownCard], above: Size) -> (F64, F64) {
+fn gap_at(cards: [ShownCard], above: Size) -> (F64, F64) {
   if above == 0 { return (cards[0].box.y - 5.0, cards[0].box.y) }
   top = cards[above - 1].box.y + cards[above - 1].box.height
   (top, cards.get(above)?.box.y else (top + 7.0))
@@ -166,7 +166,7 @@ test "a press anywhere between the cards leaves those above it above the scene, 
     column = filled[dice.below(filled.size)]
     cards = shown_cards(tab, column)
     above = dice.below(cards.size + 1)
-    (top, bottom) = space_at(cards, above)
+    (top, bottom) = gap_at(cards, above)
     frame = tab.bounding_box(column_named(column))
     x = [7.0, frame.width / 2.0, frame.width - 7.0][dice.below(3)]
     y = [top + 1.0, (top + bottom) / 2.0, bottom - 1.0][dice.below(3)]
