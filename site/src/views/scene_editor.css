@@ -1,6 +1,5 @@
 header { display: flex; align-items: center; gap: 0.25rem; }
 h2 { flex: 1; outline: none; }
-footer { justify-content: space-between; }
 #scene-title { font: 600 1.1rem var(--font-heading); }
 textarea { min-height: 4.5rem; }
 

@@ -1,14 +1,13 @@
 // The sheet in which a scene is written. Each change is saved as it's made, so there's no draft to
 // lose, and the arcs move behind the sheet.
-import browser
 import icons { Icon }
 import widgets/dialog
-import ../deleting
 import ../desk
 import ../editing
-import ../rules/scene { Lead, Scene, SceneId, Words }
+import ../rules/scene { Lead, Scene, Words }
 import ../rules/wording { signed }
 import ./chart { trust_after }
+import ./editor_exits { Footer, heading_id }
 import ./scene_links { CastField, SetupsField }
 import ./slider { Slider }
 import ./stage_field { StageField }
@@ -16,9 +15,9 @@ import ./stage_field { StageField }
 pub view SceneEditor() {
   scene = editing.scene else return
 
-  <dialog.Sheet side={:right} class="side-sheet" aria-label="Scene" on.close={leave()}>
+  <dialog.Sheet side={:right} class="side-sheet" aria-label="Scene" on.close={editor_exits.leave()}>
     <Heading scene={scene}/>
-    <form key={scene.id} on.submit={leave()}>
+    <form key={scene.id} on.submit={editor_exits.leave()}>
       <label>
         "Title"
         <input
@@ -45,35 +44,9 @@ pub view SceneEditor() {
           on.input={desk.change_scene(scene.id, it => it.notes = copy value, field: "notes")}
         ></textarea>
       </label>
-      // These take the focus only once they're clicked. Leaving "Pays off" can add a flag or a
-      // warning, which would move them from under the press.
-      <footer on.mousedown.prevent={}>
-        <button type="button" id="delete-scene" class="ghost danger" on.click={delete(scene.id)}>
-          <Icon name={icons.trash_2}/>"Delete scene"
-        </button>
-        <button class="primary">"Done"</button>
-      </footer>
+      <Footer id={scene.id}/>
     </form>
   </dialog.Sheet>
-}
-
-// A name or a setup that's half entered is saved when its field loses the focus, which it never
-// would if the sheet went first.
-action leave() {
-  skip if running
-
-  Window.focus("scene-heading")
-  await next_draw()
-  editing.close()
-}
-
-// Whatever is half entered is saved first, so that "Take it back" brings that back too.
-action delete(id: SceneId) {
-  skip if running
-
-  document.element("button#delete-scene").focus()
-  await next_draw()
-  deleting.delete_scene(id)
 }
 
 view Heading(scene: Scene) {
@@ -81,7 +54,7 @@ view Heading(scene: Scene) {
   live place = desk.survey.number_of(scene.id)
 
   <header>
-    <h2 id="scene-heading" tabindex="-1" autofocus>
+    <h2 id={heading_id} tabindex="-1" autofocus>
       if @place is some(number) { "Scene {number} of {@order.size}" } else { "A scene set aside" }
     </h2>
     if @place is some(number) {

@@ -2,10 +2,8 @@
 import browser
 import text_search
 import widgets/combobox { MultiSelect, Option }
-import widgets/toasts
 import ../desk
-import ../typing
-import ../rules/names { key_of }
+import ../linking
 import ../rules/scene { Scene }
 import ../rules/typed_setup { others_titled }
 import ../rules/wording { numbered }
@@ -35,14 +33,14 @@ pub view CastField(scene: Scene) {
   </div>
 }
 
+// linking.stet decides what becomes of text that's typed here and isn't picked.
 pub view SetupsField(scene: Scene) {
-  var search = ""
-  var warning: Text? = none  // Why the text that was left in the field wasn't linked.
-  var links_typed = 0
+  live typed = linking.typed_title(scene)
   live others = desk.book.board.all_scenes().filter(it => it.id != scene.id)
-  live named = others_titled(desk.book.board, scene.id, @search)
-  live offered =
-    @others.filter(it => @named.has(it) or text_search.contains(scene_option(it).label, @search))
+  live named = others_titled(desk.book.board, scene.id, @typed.text)
+  live offered = @others.filter(
+    it => @named.has(it) or text_search.contains(scene_option(it).label, @typed.text)
+  )
   live payoffs = @others.filter(it => it.pays_off(scene)).map(it => scene_option(it).label)
 
   fn save(chosen: [Option]) {
@@ -50,43 +48,20 @@ pub view SetupsField(scene: Scene) {
     desk.change_scene(scene.id, it => it.setups = copy setups)
   }
 
-  fn link_typed() {
-    if key_of(@search) == "" { return }
-    @warning = typing.link_setup(scene, @search)
-    if @warning is none {
-      @search = ""
-      @links_typed += 1
-    }
-  }
-
-  // The field may go without losing the focus first, as when another tab deletes the scene. And its
-  // warning has to outlast it.
-  task finish_with_the_scene {
-    on_exit(() => {
-      if @warning is none { link_typed() }
-      if @warning is some(text) { toasts.show(text, kind: :warning, duration: 10s) }
-    })
-
-    await until false
-  }
-
-  <div class="field" on.focusout={if leaves_the_field(event.handle) { link_typed() }}>
+  <div class="field" on.focusout={if leaves_the_field(event.handle) { @typed.settle() }}>
     <label for="setups">"Pays off"</label>
     // A MultiSelect keeps its own text, so it's emptied by being drawn afresh.
     <MultiSelect
-      key={@links_typed}
+      key={@typed.links_made}
       id="setups"
       placeholder="Choose a setup"
       no_options="No other scene has that title."
       chosen={@others.filter(it => scene.pays_off(it)).map(it => scene_option(it))}
       options={@offered.map(it => scene_option(it))}
-      on.search={
-        @search = value
-        @warning = none
-      }
+      on.search={@typed.change(value)}
       on.change={save(value)}
     />
-    if @warning is some(text) { <small class="not-linked" role="alert">{text}</small> }
+    if @typed.warning is some(text) { <small class="not-linked" role="alert">{text}</small> }
     <Flags scene={scene}/>
     if not @payoffs.is_empty() {
       <small class="sets-up">"Sets up {@payoffs.join(" · ")}"</small>

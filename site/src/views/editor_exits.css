@@ -1,0 +1,1 @@
+footer { justify-content: space-between; }
