@@ -1,9 +1,12 @@
 // Where every scene is: in a stage's column, or set aside.
 import ./lemmas {
-  all_but, row_added, same_ids, scene_added, stage_set_aside, stages_swapped, with_scene,
+  all_but, are_unlinked, column_is_on_board, needs_any, outlasts_unlinking, read_unlinked,
+  row_added, same_ids, scene_added, stage_set_aside, stages_swapped, with_scene,
 }
 import ./scene { Scene, SceneId, differ_only_in_links }
 import ./stage { Stage, as_read, reading_order }
+
+part board_deleting, board_stages
 
 // A row of a stage's column, or of the scenes that are set aside if `stage` is none.
 pub data Place { stage: Size?, row: Size }
@@ -106,12 +109,6 @@ pub fn Board.scene(self, id: SceneId) -> Scene? {
   }
 
   @at(try @find(id))
-}
-
-// Each of a column's scenes is one of the board's.
-pub proof fn column_is_on_board(board: Board, column: Size?) {
-  require board.has_column(column)
-  claim every scene in board.column(column) { board.contents().has(scene) }
 }
 
 fn Board.take_out(edit self, place: Place) -> Scene {
@@ -219,22 +216,7 @@ pub fn Board.move(edit self, id: SceneId, to: Place) {
   @put(scene, Place { ..to, row: min(to.row, @column(to.stage).size) })
 }
 
-// Adds a scene at the foot of a column. Nothing happens if the board has its id already.
-pub fn Board.add(edit self, scene: Scene, stage: Size?) {
-  claim if old @find(scene.id) is none and old @has_column(stage) {
-    is_permutation(@contents(), old @contents() + [scene])
-      and identical(@column(stage), old @column(stage) + [scene])
-      and @differs_only_in(old self, stage)
-  } else {
-    identical(self, old self)
-  }
-
-  if @find(scene.id) is none and @has_column(stage) {
-    @put(scene, Place { stage, row: @column(stage).size })
-  }
-}
-
-// Adds a scene with `place.row` others above it.
+// Adds a scene with `place.row` others above it. Nothing happens if the board has its id already.
 pub fn Board.insert(edit self, scene: Scene, place: Place) {
   claim if old @find(scene.id) is none and old @has_gap(place) {
     is_permutation(@contents(), old @contents() + [scene])
@@ -245,6 +227,19 @@ pub fn Board.insert(edit self, scene: Scene, place: Place) {
   }
 
   if @find(scene.id) is none and @has_gap(place) { @put(scene, place) }
+}
+
+// Inserts a scene at the foot of a column.
+pub fn Board.add(edit self, scene: Scene, stage: Size?) {
+  claim if old @find(scene.id) is none and old @has_column(stage) {
+    is_permutation(@contents(), old @contents() + [scene])
+      and identical(@column(stage), old @column(stage) + [scene])
+      and @differs_only_in(old self, stage)
+  } else {
+    identical(self, old self)
+  }
+
+  if @has_column(stage) { @insert(scene, Place { stage, row: @column(stage).size }) }
 }
 
 // A saved book may have a link to a scene that has gone. A new scene mustn't inherit it.
@@ -293,195 +288,4 @@ pub fn Board.change_scene(edit self, id: SceneId, make_change: pure fn(edit Scen
 
   scene = @scene(id) else return
   @rewrite(Scene { ..changed(scene, make_change), id })
-}
-
-// The other scenes that pay this one off: in reading order, and then those that are set aside.
-pub fn Board.payoffs_of(self, id: SceneId) -> List<Scene> {
-  claim identical(result, @contents().filter(it => it.id != id and it.setups.has(id)))
-
-  @all_scenes().filter(it => it.id != id and it.setups.has(id))
-}
-
-// Deletes a scene for good. Its payoffs forget it, or a later scene that got its id would become
-// their setup. Nothing happens unless they're all `named`, which is for those that the author has
-// agreed to.
-pub fn Board.delete(edit self, id: SceneId, named: [SceneId] = []) {
-  // A scene that wasn't named loses nothing, and so never loses a setup.
-  claim every scene in old @contents() {
-    scene.id == id or named.has(scene.id) or @contents().has(scene)
-  }
-
-  // Every other scene stays in its column, in order, and loses nothing but that link.
-  spec has_unnamed_payoff = any scene in old @contents() {
-    scene.id != id and scene.setups.has(id) and not named.has(scene.id)
-  }
-
-  claim if old @find(id) is none or has_unnamed_payoff {
-    identical(self, old self)
-  } else {
-    @has_stages_of(old self) and every column: Size? {
-      if @has_column(column) {
-        are_unlinked(@column(column), all_but(old @column(column), id), [id])
-      }
-    }
-  }
-
-  if @payoffs_of(id).any(payoff => not named.has(payoff.id)) { return }
-  _ = @take_out(@find(id) else return)
-  spec rest = self
-  @unlink([id])
-  prove every scene in rest.contents() { scene.setups.has(id) or @contents().has(scene) } by {
-    if not scene.setups.has(id) { outlasts_unlinking(self, rest, id, scene) }
-  }
-}
-
-proof fn outlasts_unlinking(now: Board, before: Board, setup: SceneId, scene: Scene) {
-  require before.contents().has(scene) and not scene.setups.has(setup)
-  require now.has_stages_of(before) and every column: Size? {
-    if now.has_column(column) {
-      are_unlinked(now.column(column), before.column(column), [setup])
-    }
-  }
-
-  claim now.contents().has(scene)
-
-  prove every column: Size? {
-    if before.has_column(column) and before.column(column).has(scene) { now.contents().has(scene) }
-  }
-
-  prove before.column(none).has(scene)
-    or any at in 0..before.stages.size { before.column(at).has(scene) }
-}
-
-spec fn needs_any(payoff: Scene, scenes: [Scene]) -> Bool {
-  any setup in scenes { payoff.setups.has(setup.id) }
-}
-
-// The scenes in the book that pay off one that's set aside, in reading order.
-pub fn Board.payoffs_of_aside(self) -> List<Scene> {
-  claim identical(result, as_read(@stages).filter(it => needs_any(it, @aside)))
-
-  reading_order(@stages).filter(payoff => @aside.any(setup => payoff.pays_off(setup)))
-}
-
-// Deletes every scene that's set aside, and the links to them. As with one scene, nothing happens
-// unless the payoffs that will be left are all `named`.
-pub fn Board.empty_aside(edit self, named: [SceneId] = []) {
-  // A scene in the book that wasn't named loses nothing, and so never loses a setup.
-  claim every scene in as_read(old @stages) { named.has(scene.id) or as_read(@stages).has(scene) }
-  claim differ_only_in_links(as_read(@stages), as_read(old @stages))
-
-  // Every scene in the book stays in its column, in order, and loses nothing but those links.
-  spec has_unnamed_payoff = any scene in as_read(old @stages) {
-    needs_any(scene, old @aside) and not named.has(scene.id)
-  }
-
-  claim if has_unnamed_payoff {
-    identical(self, old self)
-  } else {
-    @aside.is_empty() and @has_stages_of(old self) and every at, stage in @stages {
-      are_unlinked(stage.scenes, old @stages[at].scenes, (old @aside).map(it => it.id))
-    }
-  }
-
-  if @payoffs_of_aside().any(payoff => not named.has(payoff.id)) { return }
-  gone = @aside.map(scene => scene.id)
-  @aside.clear()
-  spec rest = self
-  @unlink(gone)
-  prove every at, stage in @stages { are_unlinked(stage.scenes, old @stages[at].scenes, gone) } by {
-    prove are_unlinked(@column(at), rest.column(at), gone)
-  }
-
-  proof read_unlinked(@stages, old @stages, gone)
-  prove every at, scene in as_read(old @stages) {
-    needs_any(scene, old @aside) or identical(as_read(@stages)[at], scene)
-  }
-}
-
-// What's true of each column is true of the whole reading order.
-proof fn read_unlinked(now: [Stage], before: [Stage], gone: [SceneId]) {
-  require now.size == before.size
-  require every at, stage in now { are_unlinked(stage.scenes, before[at].scenes, gone) }
-  claim are_unlinked(as_read(now), as_read(before), gone)
-
-  if now.size > 0 {
-    read_unlinked(now[..now.size - 1], before[..now.size - 1], gone)
-  }
-}
-
-// `now` is `before` with the links to some setups taken out, and no other change.
-spec fn are_unlinked(now: [Scene], before: [Scene], gone: [SceneId]) -> Bool {
-  now.size == before.size and every row, scene in now {
-    identical(scene, Scene { ..before[row], setups: scene.setups })
-      and scene.setups == before[row].setups.filter(it => not gone.has(it))
-  }
-}
-
-fn Board.unlink(edit self, gone: [SceneId]) {
-  claim @has_stages_of(old self) and every column: Size? {
-    if @has_column(column) { are_unlinked(@column(column), old @column(column), gone) }
-  }
-
-  for edit stage in @stages { unlink_all(edit stage.scenes, gone) }
-  unlink_all(edit @aside, gone)
-  proof same_ids(@stages, old @stages, @aside, old @aside)
-}
-
-fn unlink_all(edit scenes: List<Scene>, gone: [SceneId]) {
-  claim are_unlinked(scenes, old scenes, gone)
-
-  for edit scene in scenes { scene.setups.retain(it => not gone.has(it)) }
-}
-
-// Adds a stage that has no name or scenes yet, with `at` others before it.
-pub fn Board.add_stage(edit self, at: Size) {
-  claim identical(as_read(@stages), as_read(old @stages))
-  claim identical(@aside, old @aside)
-  claim if at <= old @stages.size {
-    identical(@stages, old @stages[..at] + [Stage { name: "" }] + old @stages[at..])
-  }
-
-  if at > @stages.size { return }
-  @stages.insert(at, Stage { name: "" })
-}
-
-pub fn Board.rename_stage(edit self, at: Size, name: Str) {
-  claim identical(as_read(@stages), as_read(old @stages))
-  claim identical(@aside, old @aside)
-  claim if at < old @stages.size {
-    identical(@stages, (old @stages).with_item_at(at, Stage { ..old @stages[at], name }))
-  }
-
-  if at >= @stages.size { return }
-  @stages[at].name = name
-}
-
-// Swaps a stage with the one to its right. Their scenes go with them.
-pub fn Board.swap_stages(edit self, left: Size) {
-  claim is_permutation(@contents(), old @contents())
-  claim identical(@aside, old @aside)
-  claim identical(
-    @stages,
-    if left + 1 < old @stages.size { (old @stages).swapped(left, left + 1) } else { old @stages },
-  )
-
-  if left + 1 >= @stages.size { return }
-  @stages.swap(left, left + 1)
-  proof stages_swapped(old @stages, @aside, left)
-}
-
-// The stage's scenes are set aside, and so none is lost.
-pub fn Board.remove_stage(edit self, at: Size) {
-  claim is_permutation(@contents(), old @contents())
-  claim if at < old @stages.size {
-    identical(@stages, (old @stages).without(at))
-      and identical(@aside, old @aside + old @stages[at].scenes)
-  } else {
-    identical(self, old self)
-  }
-
-  if at >= @stages.size { return }
-  proof stage_set_aside(@stages, @aside, at)
-  @aside.append(@stages.remove(at).scenes)
 }

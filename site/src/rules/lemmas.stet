@@ -1,4 +1,5 @@
-// Facts about lists of scenes, which the board's proofs use.
+// Facts about lists of scenes and about boards, which the board's proofs use.
+import ./board { Board }
 import ./scene { Scene, SceneId }
 import ./stage { Stage, as_read, splits_at }
 
@@ -95,4 +96,52 @@ pub proof fn same_ids(stages: [Stage], others: [Stage], aside: [Scene], others_a
   if stages.size > 0 {
     same_ids(stages[..stages.size - 1], others[..stages.size - 1], aside, others_aside)
   }
+}
+
+// Each of a column's scenes is one of the board's.
+pub proof fn column_is_on_board(board: Board, column: Size?) {
+  require board.has_column(column)
+  claim every scene in board.column(column) { board.contents().has(scene) }
+}
+
+pub spec fn needs_any(payoff: Scene, scenes: [Scene]) -> Bool {
+  any setup in scenes { payoff.setups.has(setup.id) }
+}
+
+// `now` is `before` with the links to some setups taken out, and no other change.
+pub spec fn are_unlinked(now: [Scene], before: [Scene], gone: [SceneId]) -> Bool {
+  now.size == before.size and every row, scene in now {
+    identical(scene, Scene { ..before[row], setups: scene.setups })
+      and scene.setups == before[row].setups.filter(it => not gone.has(it))
+  }
+}
+
+// What's true of each column is true of the whole reading order.
+pub proof fn read_unlinked(now: [Stage], before: [Stage], gone: [SceneId]) {
+  require now.size == before.size
+  require every at, stage in now { are_unlinked(stage.scenes, before[at].scenes, gone) }
+  claim are_unlinked(as_read(now), as_read(before), gone)
+
+  if now.size > 0 {
+    read_unlinked(now[..now.size - 1], before[..now.size - 1], gone)
+  }
+}
+
+// Taking out the links to a setup leaves alone any scene that had none.
+pub proof fn outlasts_unlinking(now: Board, before: Board, setup: SceneId, scene: Scene) {
+  require before.contents().has(scene) and not scene.setups.has(setup)
+  require now.has_stages_of(before) and every column: Size? {
+    if now.has_column(column) {
+      are_unlinked(now.column(column), before.column(column), [setup])
+    }
+  }
+
+  claim now.contents().has(scene)
+
+  prove every column: Size? {
+    if before.has_column(column) and before.column(column).has(scene) { now.contents().has(scene) }
+  }
+
+  prove before.column(none).has(scene)
+    or any at in 0..before.stages.size { before.column(at).has(scene) }
 }

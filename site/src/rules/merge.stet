@@ -3,7 +3,8 @@ import ./arrangement {
   has_id, has_stage_named, is_arranged_as, scene_inserted, scene_rewritten, stage_added,
   starts_arranged,
 }
-import ./board { Board, Place, column_is_on_board }
+import ./board { Board, Place }
+import ./lemmas { column_is_on_board }
 import ./names { key_of }
 import ./scene { Scene, SceneId }
 import ./update { Update, agrees_with, keeps_all_of, updated }
