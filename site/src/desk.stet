@@ -25,7 +25,7 @@ live saved =
 
 pub live book = @saved.value
 pub live survey = Survey.of(@book)
-pub live stranded = stranded_payoffs(@survey.order, @book.board.aside)
+pub live stranded = stranded_payoffs(@book.board)
 
 pub live is_unreadable = @saved.is_unreadable
 pub live is_first_visit = @saved.found is none and not @is_unreadable

@@ -34,7 +34,7 @@ pub live book = if @lifted_id is some(id) and @target is some(place) {
 }
 
 pub live survey = Survey.of(@book)
-pub live stranded = stranded_payoffs(@survey.order, @book.board.aside)
+pub live stranded = stranded_payoffs(@book.board)
 
 fn place_of(gap: sortable.Place) -> Place { Place { stage: stage_of(gap.list), row: gap.index } }
 

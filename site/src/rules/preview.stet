@@ -118,10 +118,6 @@ pub fn Preview.new_early_payoffs(self) -> List<Flag> {
 }
 
 pub fn Preview.new_stranded_payoffs(self) -> List<Flag> {
-  known = stranded(@before.board)
-  stranded(@after.board).filter(flag => not known.has(flag))
-}
-
-fn stranded(board: Board) -> List<Flag> {
-  stranded_payoffs(reading_order(board.stages), board.aside)
+  known = stranded_payoffs(@before.board)
+  stranded_payoffs(@after.board).filter(flag => not known.has(flag))
 }

@@ -1,5 +1,7 @@
 // A payoff has to be read after each of its setups.
+import ./board { Board }
 import ./scene { Scene, SceneId }
+import ./stage { as_read, reading_order }
 
 // A payoff that the reader would reach without having read this setup.
 pub data Flag { payoff: SceneId, setup: SceneId }
@@ -39,21 +41,22 @@ spec fn is_early(order: [Scene], flag: Flag) -> Bool {
 }
 
 // Each payoff in the book whose setup has been set aside, and so is never read at all.
-pub fn stranded_payoffs(order: [Scene], aside: [Scene]) -> List<Flag> {
+pub fn stranded_payoffs(board: Board) -> List<Flag> {
+  spec order = as_read(board.stages)
   claim every payoff in order {
-    every setup in aside {
+    every setup in board.aside {
       if payoff.setups.has(setup.id) { result.has(Flag { payoff: payoff.id, setup: setup.id }) }
     }
   }
 
   claim every flag in result {
     (any payoff in order { payoff.id == flag.payoff and payoff.setups.has(flag.setup) })
-      and any setup in aside { setup.id == flag.setup }
+      and any setup in board.aside { setup.id == flag.setup }
   }
 
   var flags = List<Flag>()
-  for payoff in order {
-    for setup in aside {
+  for payoff in reading_order(board.stages) {
+    for setup in board.aside {
       if payoff.pays_off(setup) { flags.push(Flag { payoff: payoff.id, setup: setup.id }) }
     }
   }

@@ -16,7 +16,6 @@ test "a setup that's set aside strands its payoff, and a payoff that's set aside
   link(edit board, 1, 3)
   link(edit board, 4, 2)
   link(edit board, 4, 3)
-  order = reading_order(board.stages)
-  expect early_payoffs(order).is_empty()
-  expect stranded_payoffs(order, board.aside) == [Flag { payoff: 1, setup: 3 }]
+  expect early_payoffs(reading_order(board.stages)).is_empty()
+  expect stranded_payoffs(board) == [Flag { payoff: 1, setup: 3 }]
 }

@@ -1,4 +1,7 @@
-// Every figure that the page shows about the book as a whole.
+// The figures that come from the reading order and the author's settings alone.
+//
+// A payoff whose setup is set aside is found by `stranded_payoffs`, and mustn't be added here. It
+// depends on what's set aside, and `aside_counts_for_nothing` proves that no part of a survey does.
 import ./book { Book }
 import ./pacing {
   Point, Stretch, arc, are_the_stretches, is_arc, same_arc, same_stretches, stretches, word_count,
