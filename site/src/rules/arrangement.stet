@@ -4,14 +4,15 @@ import ./lemmas { with_scene }
 import ./scene { Scene, SceneId }
 import ./stage { Stage }
 
-spec data Outline { name: Text, ids: List<SceneId> }
+// A stage with only its scenes' ids, since a paste may change all else about them.
+spec data StageIds { name: Text, ids: List<SceneId> }
 
 // Leave out the stages and the scenes that `start` didn't have, and what's left is `start`: the
 // same stages in the same order, each with the same scenes in the same order.
 pub spec fn is_arranged_as(now: Board, start: Board) -> Bool {
   identical(
     own_stages(now.stages, start),
-    start.stages.map(stage => Outline { name: stage.name, ids: ids_of(stage.scenes) }),
+    start.stages.map(stage => StageIds { name: stage.name, ids: ids_of(stage.scenes) }),
   ) and identical(own_ids(now.aside, start), ids_of(start.aside))
 }
 
@@ -29,15 +30,15 @@ spec fn own_ids(scenes: [Scene], start: Board) -> List<SceneId> {
   ids_of(scenes).filter(id => has_id(start, id))
 }
 
-spec fn own_stage(stage: Stage, start: Board) -> List<Outline> {
+spec fn own_stage(stage: Stage, start: Board) -> List<StageIds> {
   if has_stage_named(start, stage.name) {
-    [Outline { name: stage.name, ids: own_ids(stage.scenes, start) }]
+    [StageIds { name: stage.name, ids: own_ids(stage.scenes, start) }]
   } else {
     []
   }
 }
 
-spec fn own_stages(stages: [Stage], start: Board) -> List<Outline> {
+spec fn own_stages(stages: [Stage], start: Board) -> List<StageIds> {
   stages.flat_map(stage => own_stage(stage, start))
 }
 

@@ -3,7 +3,7 @@ import ./board { Board, Place }
 import ./book { Book }
 import ./lemmas { all_but, row_added, with_scene }
 import ./scene { Scene, SceneId }
-import ./setups { Flag, are_the_early_payoffs, early_payoffs }
+import ./setups { Flag, are_the_early_payoffs }
 import ./stage { Stage, as_read, position, reading_order }
 import ./survey { Survey }
 
@@ -36,16 +36,6 @@ pub fn fit(scene: Scene, others: [Scene], at: Size) -> Fit {
     (true, false) => :too_early
     (false, true) => :too_late
     (true, true) => :torn
-  }
-}
-
-// A place is offered exactly when putting the scene there would raise no flag about it.
-pub proof fn offered_places_are_safe(scene: Scene, others: [Scene], at: Size, order: [Scene]) {
-  require at <= others.size and identical(order, with_scene(others, at, scene))
-  require every other in others { other.id != scene.id }
-  claim if early_payoffs(order) returns flags {
-    (fit(scene, others, at) == :fits)
-      == every flag in flags { flag.payoff != scene.id and flag.setup != scene.id }
   }
 }
 
@@ -82,7 +72,7 @@ pub fn with_move(take book: Book, id: SceneId, to: Place) -> Book {
 
 // What a gap on the board says is what a move to that stage and row does. It's too early exactly
 // when the scene would then be flagged as before its setup, and too late exactly when another
-// scene would be flagged as before this one.
+// scene would be flagged as before this one. So it fits exactly when neither flag would be raised.
 pub proof fn gaps_foretell_the_flags(book: Book, id: SceneId, stage: Size, row: Size) {
   require stage < book.board.stages.size
   require row <= all_but(book.board.stages[stage].scenes, id).size

@@ -1,4 +1,5 @@
 import ./helpers { board_of, link }
+import ./setups { early_payoffs }
 
 type SmallId = Int where 1 <= it <= 6
 
