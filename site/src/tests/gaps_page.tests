@@ -103,15 +103,50 @@ test "the line where the scene already is changes nothing" {
   expect saved(tab) == plain_book() and tab.is_disabled("Undo") and tab.count(css(".gap")) == 0
 }
 
-test "the sample's seal pup lands just below scene 7" {
+fn press_below(tab: BrowserTab, id: Int) {
+  card = tab.bounding_box(css("[data-scene='{id}']"))
+  press_at(tab, :mouse, card.x + 100.0, card.y + card.height + 5.0)
+}
+
+// The totals, each lead's trust, and the share that the couple have together.
+fn figures(tab: BrowserTab) -> List<Text> {
+  tab.texts(css(".summary, .legend li:is(.tone-first, .tone-second), .together"))
+}
+
+test "the example in README.md runs as shown, and the seal pup lands just below scene 7" {
   set_time_limit(2m)
+  early =
+    "Payoff before its setup “She unlocks the lighthouse” needs “Idris gives her the key” first."
   tab = open_tab("/")
   tab.resize(1400, 900)
+  expect figures(tab) == [
+    "Nora and Idris · 21 scenes · 53,500 words",
+    "Nora 0 to +11",
+    "Idris −2 to +10",
+    "Together 69%",
+  ]
+  expect tab.texts(css(".findings li")) == [
+    early,
+    "Apart for 10,800 words Scenes 7 to 10, from “In the harbour archive”.",
+    "Nothing shifts for 9,000 words Scenes 7 to 9, from “In the harbour archive”.",
+  ]
+
   press_handle(tab, :mouse, "Rescuing the seal pup")
-  card = tab.bounding_box(css(".scene", showing: "In the harbour archive"))
-  press_at(tab, :mouse, card.x + 100.0, card.y + card.height + 5.0)
+  press_below(tab, 7)
   expect tab.texts(css(".scene h3"))[6..8]
     == ["7 In the harbour archive", "8 Rescuing the seal pup"]
+  expect tab.texts(css(".findings li")) == [early] and tab.count(css(".band")) == 0
+
+  press_handle(tab, :mouse, "She unlocks the lighthouse")
+  press_below(tab, 13)
+  expect tab.texts(css(".all-clear"))
+    == ["No payoff comes before its setup, and no lull lasts 6,000 words."]
+  expect figures(tab) == [
+    "Nora and Idris · 22 scenes · 55,700 words",
+    "Nora 0 to +12",
+    "Idris −2 to +11",
+    "Together 70%",
+  ]
 }
 
 test "in a book with no stages, Set aside is rearranged, and keeps its order when a paste adds one" {
