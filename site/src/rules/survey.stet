@@ -140,7 +140,14 @@ pub proof fn figures_are_the_leads_own(book: Book, lead: Lead, at: Size) {
   }
 }
 
-pub fn Survey.number_of(self, id: SceneId) -> Int? { number_in(@order, id) }
+pub fn Survey.number_of(self, id: SceneId) -> Int? {
+  claim match result {
+    some(number) => 1 <= number <= @order.size and @order[number - 1].id == id
+    none => every scene in @order { scene.id != id }
+  }
+
+  number_in(@order, id)
+}
 
 // The stretches of both kinds, in the order in which they begin.
 pub fn Survey.stretches(self) -> List<Stretch> {
